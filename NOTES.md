@@ -1,0 +1,21 @@
+# Notes
+
+## Open questions about the spec
+- **How does the scene fit an opening of another shape?** The spec doesn't say. The copy is never
+  stretched or tilted. It's the smallest one that covers the box around the opening, and the
+  opening crops it.
+- **What if the point where the copies converge can't be seen?** It may be behind a foreground
+  object, or on or past the opening's edge. A straight poster is still drawn. A spiral or a zoom
+  is refused, since it would have to pass through that point.
+- **Is a zoom's first frame the straight poster?** Not always. A loop can only close if the scene
+  is also inside a larger copy of itself, so a zoom, like a spiral, shows whatever part of that
+  copy's doorway and foreground is in view. The straight poster has the drawing as its outermost
+  copy.
+
+## Rules that must always hold
+1. An opening that doesn't shrink my scene is refused.
+2. The copy fills the opening, and the copies close in on one point.
+3. What I put in front of the opening covers every deeper copy.
+4. My spiral has the whole number of arms that I asked for, and no seam where its turns meet.
+5. The frame after my loop's last is identical to its first, and the zoom never jumps.
+6. A run that's refused leaves my files as they were, and my scene is never overwritten.
