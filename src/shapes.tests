@@ -1,0 +1,52 @@
+type Small = Int where -6 <= it <= 6
+
+fn polygon_of(corners: [(Int, Int)]) -> Shape? { polygon(corners.map(((x, y)) => Spot { x, y })) }
+
+test "a circle holds the points within its radius" {
+  disc = circle(Spot { x: 10, y: 20 }, 5)
+  expect disc.bounds == Bounds { left: 5, top: 15, right: 15, bottom: 25 }
+  expect disc.contains(vec2(10.0, 20.0))
+  expect disc.contains(vec2(12.9, 23.9))
+  expect not disc.contains(vec2(13.1, 24.1))
+}
+
+test "a polygon leaves out its notch, whichever way round it's drawn" {
+  corners: List<(Int, Int)> = [(0, 0), (5, 6), (10, 0), (10, 10), (0, 10)]
+  notched = polygon_of(if each(false, true) { corners.reversed() } else { corners })
+    else panic("it has an area")
+  expect notched.bounds == Bounds { left: 0, top: 0, right: 10, bottom: 10 }
+  expect notched.contains(vec2(1.0, 3.0))
+  expect notched.contains(vec2(9.0, 3.0))
+  expect notched.contains(vec2(2.0, 6.0))  // This is level with a corner.
+  expect not notched.contains(vec2(5.0, 3.0))
+}
+
+test "corners that enclose nothing aren't a polygon" {
+  expect polygon_of([]) is none
+  expect polygon_of([(0, 0), (4, 4)]) is none
+  expect polygon_of([(1, 1), (1, 1), (1, 1)]) is none
+  expect polygon_of([(0, 0), (0, 0), (2, 1), (6, 3)]) is none
+  expect rectangle(Spot { x: 3, y: 0 }, Spot { x: 3, y: 9 }) is none
+}
+
+test "two triangles that share a side leave no gap and don't overlap" {
+  upper = polygon_of([(0, 0), (7, 0), (7, 3)]) else panic("it has an area")
+  lower = polygon_of([(0, 0), (7, 3), (0, 3)]) else panic("it has an area")
+  along = F64(each(0..100)) / 100.0
+  point = vec2(7.0 * along, 3.0 * along)
+  expect upper.contains(point) != lower.contains(point)
+}
+
+test "a triangle holds the points that are on the same side of all its sides" (
+  corners: [(Small, Small); 3],
+) {
+  triangle = polygon(corners.map(((x, y)) => Spot { x, y })) else return
+  points = corners.map(((x, y)) => vec2(F64(x), F64(y)))
+  for x in -7..7 {
+    for y in -7..7 {
+      point = vec2(F64(x) + 0.37, F64(y) + 0.59)  // No side passes through this.
+      turns = [0, 1, 2].count(i => (points[(i + 1) % 3] - points[i]).cross(point - points[i]) > 0.0)
+      expect triangle.contains(point) == (turns is 0 | 3)
+    }
+  }
+}
