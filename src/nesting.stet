@@ -1,0 +1,91 @@
+// Fits a copy of the canvas into the opening, in exact arithmetic.
+import vectors { vec2 }
+import ./shapes { Bounds, Length, Point }
+
+pub data Canvas { width: Length, height: Length }
+
+pub data Ratio { over: Int, under: Length }
+
+// Each copy is the one before it, shrunk by `scale` toward the center.
+pub type Nesting { pub readonly scale: Ratio, center_x: Ratio, center_y: Ratio }
+  claim 0 < @scale.over < @scale.under
+
+pub table Misfit | message: Str {
+  too_large      | "the opening doesn't shrink the scene: make it narrower and shorter than the canvas"
+  off_canvas     | "the opening has to lie within the canvas"
+  empty          | "the opening has no area"
+}
+
+// Finds the smallest copy that covers the box around the opening.
+pub fn fit(canvas: Canvas, opening: Bounds) -> Nesting {
+  claim (fails Misfit.too_large) == not shrinks(canvas, opening)
+  claim succeeds
+    == (shrinks(canvas, opening)
+      and 0 <= opening.left < opening.right <= canvas.width
+      and 0 <= opening.top < opening.bottom <= canvas.height)
+  claim if succeeds {
+    is_between(result.center_x, opening.left, opening.right)
+      and is_between(result.center_y, opening.top, opening.bottom)
+  }
+
+  claim if succeeds {
+    covers(result.scale, result.center_x, canvas.width, opening.left, opening.right)
+      and covers(result.scale, result.center_y, canvas.height, opening.top, opening.bottom)
+  }
+
+  // No smaller copy would do, since this one is just as wide as the opening, or just as tall.
+  claim if succeeds {
+    result.scale.over * canvas.width == (opening.right - opening.left) * result.scale.under
+      or result.scale.over * canvas.height == (opening.bottom - opening.top) * result.scale.under
+  }
+
+  width = opening.right - opening.left
+  height = opening.bottom - opening.top
+  if width >= canvas.width or height >= canvas.height { fail Misfit.too_large }
+  if width <= 0 or height <= 0 { fail Misfit.empty }
+  if opening.left < 0 or opening.right > canvas.width { fail Misfit.off_canvas }
+  if opening.top < 0 or opening.bottom > canvas.height { fail Misfit.off_canvas }
+
+  scale = if width * canvas.height >= height * canvas.width {
+    Ratio { over: width, under: canvas.width }
+  } else {
+    Ratio { over: height, under: canvas.height }
+  }
+
+  Nesting {
+    scale,
+    center_x: fixed_point(canvas.width, opening.left, opening.right),
+    center_y: fixed_point(canvas.height, opening.top, opening.bottom),
+  }
+}
+
+// The position that's as far through start..end, in proportion, as it is through 0..length.
+fn fixed_point(length: Length, start: Int, end: Int) -> Ratio {
+  proved require 0 <= start < end <= length and end - start < length
+
+  Ratio { over: start * length, under: length - (end - start) }
+}
+
+pub fn Ratio.float(self) -> F64 { F64(@over) / F64(@under) }
+
+// The point where the copies converge.
+pub fn Nesting.center(self) -> Point { vec2(@center_x.float(), @center_y.float()) }
+
+spec fn shrinks(canvas: Canvas, opening: Bounds) -> Bool {
+  opening.right - opening.left < canvas.width and opening.bottom - opening.top < canvas.height
+}
+
+spec fn is_between(position: Ratio, start: Int, end: Int) -> Bool {
+  start * position.under <= position.over <= end * position.under
+}
+
+// Whether 0..length still covers start..end once it has been shrunk toward the center.
+spec fn covers(scale: Ratio, center: Ratio, length: Int, start: Int, end: Int) -> Bool {
+  under = scale.under * center.under
+  shrunk(scale, center, 0) <= start * under and end * under <= shrunk(scale, center, length)
+}
+
+// center + scale * (position - center), multiplied by both denominators.
+spec fn shrunk(scale: Ratio, center: Ratio, position: Int) -> Int {
+  center.over * scale.under + scale.over * (position * center.under - center.over)
+}
