@@ -1,0 +1,51 @@
+// A drawing with an opening in it, and what one copy of it shows at each point.
+import colors { Color }
+import ./nesting { Canvas, Nesting }
+import ./shapes { Point, Shape }
+
+pub data Painted { shape: Shape, color: Color }
+
+// In each list, later shapes cover earlier ones. The opening is cut out of the ground and the
+// backdrop, and the foreground stands in front of it.
+pub data Drawing {
+  canvas: Canvas,
+  ground: Color,
+  backdrop: List<Painted>,
+  opening: Shape,
+  foreground: List<Painted>,
+}
+
+// A drawing whose opening shrinks it.
+pub type Scene { pub readonly drawing: Drawing, pub readonly nesting: Nesting }
+  claim @drawing.opening.bounds.right - @drawing.opening.bounds.left < @drawing.canvas.width
+  claim @drawing.opening.bounds.bottom - @drawing.opening.bounds.top < @drawing.canvas.height
+
+pub fn Scene.new(take drawing: Drawing) -> Scene {
+  Scene { nesting: nesting.fit(drawing.canvas, drawing.opening.bounds), drawing }
+}
+
+// Returns none where the next copy shows through.
+pub fn Drawing.color_at(self, point: Point) -> Color? {
+  claim every at in 0..@foreground.size {
+    if is_on_top(@foreground, at, point) { result == @foreground[at].color }
+  }
+
+  claim (result is none)
+    == (@opening.contains(point)
+      and every painted in @foreground { not painted.shape.contains(point) })
+
+  if top_color(@foreground, point) is some(color) { return color }
+  if @opening.contains(point) { return none }
+  top_color(@backdrop, point) else @ground
+}
+
+fn top_color(layer: [Painted], point: Point) -> Color? {
+  layer.last_where(painted => painted.shape.contains(point))?.color
+}
+
+// Whether the shape at this index is the last one in its layer that holds the point.
+pub spec fn is_on_top(layer: [Painted], at: Int, point: Point) -> Bool {
+  0 <= at < layer.size
+    and layer[at].shape.contains(point)
+    and every later in at + 1..layer.size { not layer[later].shape.contains(point) }
+}
