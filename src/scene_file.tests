@@ -1,0 +1,71 @@
+import vectors { vec2 }
+
+const sample = """
+  // A porthole, with a cat in front of it.
+  canvas 100 80 ivory
+
+  front polygon 55,30 80,30 80,70 #000  // the cat
+  rect 100,80 0,60 #804000
+  opening circle 50,40 20
+  circle -5,0 15 gold
+  """
+
+// What's wrong with a line that follows a good canvas and opening.
+fn complaint(line: Str) -> Text {
+  _ = parse("canvas 9 9 red\nopening circle 4,4 2\n{line}") catch e {
+    expect e.line == 3
+    return e.message
+  }
+
+  "nothing"
+}
+
+test "each kind of line goes to its own layer" {
+  drawing = parse(sample)
+  expect drawing.canvas == Canvas { width: 100, height: 80 }
+  expect drawing.color_at(vec2(20.0, 20.0)) == colors.rgb(255, 255, 240)
+  expect drawing.color_at(vec2(20.0, 70.0)) == colors.rgb(128, 64, 0)
+  expect drawing.color_at(vec2(2.0, 2.0)) == colors.rgb(255, 215, 0)
+  expect drawing.color_at(vec2(65.0, 35.0)) == colors.rgb(0, 0, 0)
+  expect drawing.color_at(vec2(50.0, 40.0)) is none
+}
+
+test "tabs, CR LF and a byte-order mark make no difference" {
+  expect parse("\u{feff}" + sample.replace(" ", "\t").replace("\n", "\r\n")) == parse(sample)
+}
+
+test "a scene has one canvas and one opening" {
+  expect parse("") fails Mistake { line: none, message: "the scene has no canvas" }
+  expect parse("canvas 9 9 red") fails Mistake { line: none, message: "the scene has no opening" }
+  expect complaint("canvas 9 9 red") == "a scene has only one canvas"
+  expect complaint("opening circle 4,4 2") == "a scene has only one opening"
+}
+
+test "a line of the wrong form is explained" {
+  expect complaint("canvas 9 9") == "expected canvas WIDTH HEIGHT COLOR"
+  expect complaint("opening") == "expected a shape after opening"
+  expect complaint("front") == "expected a shape and its color"
+  expect complaint("star 1,1 red") == "expected circle, rect or polygon, but found 'star'"
+  expect complaint("circle 1,1 red") == "a circle takes X,Y and a radius"
+  expect complaint("rect 0 0 5 5 red") == "a rect takes two opposite corners"
+  expect complaint("rect 0,0 0,5 red") == "a rect needs a width and a height"
+  expect complaint("polygon 0,0 1,1 2,2 red") == "a polygon needs three corners that aren't in line"
+}
+
+test "a bad number or color is named" {
+  coordinate = "expected a whole number from -1000000 to 1000000"
+  expect complaint("circle -1000000,1000000 1000000 red") == "nothing"
+  expect complaint("circle 1000001,0 1 red") == "{coordinate}, but found '1000001'"
+  expect complaint("circle 0,1.5 1 red") == "{coordinate}, but found '1.5'"
+  expect complaint("circle 7 1 red") == "expected a point such as 40,25, but found '7'"
+  expect complaint("circle 0,0 0 red") == "expected a whole number from 1 to 1000000, but found '0'"
+  expect complaint("circle 0,0 1") == "expected a color such as #c0392b or teal, but found '1'"
+  expect complaint("circle 0,0 1 #f008") == "expected an opaque color, but found '#f008'"
+}
+
+test "a damaged file is read or refused, and never panics" (position: u16, new_byte: u8?) {
+  var input = copy sample.bytes
+  index = Int(position) % input.size
+  if new_byte is some(byte) { input[index] = byte } else { input.truncate(index) }
+  _ = parse(input.utf8_lossy()) catch _ { return }
+}
