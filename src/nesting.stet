@@ -71,6 +71,9 @@ pub fn Ratio.float(self) -> F64 { F64(@over) / F64(@under) }
 // The point where the copies converge.
 pub fn Nesting.center(self) -> Point { vec2(@center_x.float(), @center_y.float()) }
 
+// How many times larger each copy is than the next.
+pub fn Nesting.growth(self) -> F64 { F64(@scale.under) / F64(@scale.over) }
+
 spec fn shrinks(canvas: Canvas, opening: Bounds) -> Bool {
   opening.right - opening.left < canvas.width and opening.bottom - opening.top < canvas.height
 }

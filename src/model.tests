@@ -1,0 +1,90 @@
+// Generated scenes, and a slow and obvious way to paint them, for other modules' tests.
+import colors { Color }
+import vectors { vec2 }
+import ./nesting { Canvas }
+import ./scene_file
+import ./scenes { Drawing, Painted, Scene }
+import ./shapes { Point, Shape, Spot }
+
+pub fn scene_of(text: Str) -> Scene { Scene(scene_file.parse(text)) }
+
+pub type Across = Int where 0 <= it <= 60
+pub type Down = Int where 0 <= it <= 40
+pub type Radius = Int where 1 <= it <= 19
+
+pub type Figure =
+  | disc(x: Across, y: Down, radius: Radius)
+  | block(from: (Across, Down), to: (Across, Down))
+  | triangle([(Across, Down); 3])
+
+pub data Sketch { opening: Figure, backdrop: List<Figure>, foreground: List<Figure> }
+
+fn spot(at: (Across, Down)) -> Spot { Spot { x: at.0, y: at.1 } }
+
+fn Figure.shape(self) -> Shape? {
+  match self {
+    :disc(x, y, radius) => shapes.circle(Spot { x, y }, radius)
+    :block(from, to) => shapes.rectangle(spot(from), spot(to))
+    :triangle(corners) => shapes.polygon(corners.map(corner => spot(corner)))
+  }
+}
+
+// Gives each shape a color of its own.
+fn layer(figures: [Figure], red: u8) -> List<Painted> {
+  var painted = List<Painted>()
+  for shape in figures.filter_map(figure => figure.shape()) {
+    painted.push(Painted { shape, color: colors.rgb(red, u8.wrap(painted.size), 0) })
+  }
+
+  painted
+}
+
+// Returns none if the sketch's opening is one that the program refuses.
+pub fn Sketch.scene(self) -> Scene? {
+  drawing = Drawing {
+    canvas: Canvas { width: 60, height: 40 },
+    ground: colors.rgb(0, 0, 255),
+    backdrop: layer(@backdrop, 100),
+    opening: try @opening.shape(),
+    foreground: layer(@foreground, 200),
+  }
+
+  Scene(drawing) catch _ { return none }
+}
+
+// Points spread over the canvas, at fractions that no copy of an edge passes through.
+pub fn probes(scene: Scene) -> List<Point> {
+  canvas = scene.drawing.canvas
+  List.filled_by(150, i => {
+    x = (F64(i + 1) * 0.7548776662466927).floor_mod(1.0)
+    y = (F64(i + 1) * 0.5698402909980532).floor_mod(1.0)
+    vec2(x * F64(canvas.width), y * F64(canvas.height))
+  })
+}
+
+// Paints copies from the deepest outward, as a person would: each one's backdrop everywhere but in
+// its opening, and then its foreground. Copy 0 is the drawing, and copy -1 is the one around it.
+pub fn paint(scene: Scene, point: Point, outermost: Int, deepest: Int) -> Color? {
+  center = scene.nesting.center()
+  var color: Color? = none
+  for level in reverse outermost..deepest + 1 {
+    local = center + (point - center) / scene.nesting.scale.float().powi(level)
+    if not scene.drawing.opening.contains(local) {
+      color = scene.drawing.ground
+      for painted in scene.drawing.backdrop {
+        if painted.shape.contains(local) { color = painted.color }
+      }
+    }
+
+    for painted in scene.drawing.foreground {
+      if painted.shape.contains(local) { color = painted.color }
+    }
+  }
+
+  color
+}
+
+// Enough copies to shrink the scene 100,000 times, which is smaller than any probe's distance.
+pub fn depth(scene: Scene) -> Int {
+  (0.00001.ln() / scene.nesting.scale.float().ln()).ceil().to_int() else panic("it shrinks")
+}

@@ -1,0 +1,35 @@
+// Follows a point back through the copies, to the color that it has in the drawing.
+import colors { Color }
+import ./scenes { Scene, is_on_top }
+import ./shapes { Point }
+
+// The color at `start`, when the drawing is the outermost copy.
+pub fn color_seen(scene: Scene, start: Point) -> Color {
+  claim every at in 0..scene.drawing.foreground.size {
+    if is_on_top(scene.drawing.foreground, at, start) {
+      result == scene.drawing.foreground[at].color
+    }
+  }
+
+  // Only the opening is changed.
+  claim if not scene.drawing.opening.contains(start) { scene.drawing.color_at(start) == result }
+
+  scene.drawing.color_at(start) else color_through_opening(scene, start)
+}
+
+// The next copy shows at this point what the drawing has further from the center. So each step
+// moves outward, and the walk ends no later than when it leaves the opening.
+fn color_through_opening(scene: Scene, start: Point) -> Color {
+  center = scene.nesting.center()
+  growth = scene.nesting.growth()
+
+  // The center itself is in the opening of every copy, so none of them gives it a color.
+  if start == center { return scene.drawing.ground }
+
+  // The offset is kept apart from the center, whose rounding could swallow a small step.
+  var offset = start - center
+  loop {
+    offset = offset * growth
+    if scene.drawing.color_at(center + offset) is some(color) { return color }
+  }
+}

@@ -1,0 +1,38 @@
+import vectors { vec2 }
+import ./model { Sketch, scene_of }
+
+const white = colors.rgb(255, 255, 255)
+const red = colors.rgb(255, 0, 0)
+const blue = colors.rgb(0, 0, 255)
+
+// The copies halve toward 40,40. A blue post stands in front of the opening.
+const room = """
+  canvas 80 80 white
+  rect 0,0 10,80 red
+  rect 65,0 80,80 red
+  opening rect 20,20 60,60
+  front rect 54,0 58,80 blue
+  """
+
+test "the drawing comes back in each copy, at half the size" {
+  shrink = 0.5.powi(each(0..40))
+  seen = [-35.0, -25.0].map(x => color_seen(scene_of(room), vec2(40.0 + x * shrink, 40.0)))
+  expect seen == [red, white]
+}
+
+test "each copy's post covers the wall of the copy behind it" {
+  shrink = 0.5.powi(each(0..40))
+  seen = [13.0, 16.0, 19.0].map(x => color_seen(scene_of(room), vec2(40.0 + x * shrink, 40.0)))
+  expect seen == [red, blue, red]
+}
+
+test "the point where the copies converge has the ground's color" {
+  expect color_seen(scene_of(room), vec2(40.0, 40.0)) == white
+}
+
+test "tracing agrees with painting the copies one over another" (sketch: Sketch) {
+  scene = sketch.scene() else return
+  for point in model.probes(scene) {
+    expect model.paint(scene, point, 0, model.depth(scene)) == color_seen(scene, point)
+  }
+}
