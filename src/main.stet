@@ -2,15 +2,25 @@
 import cli
 import io
 import system
+import ./pictures { Grid, Pixels, Samples }
 import ./report
 import ./scene_file
 import ./scenes { Scene }
+import ./tracing
 
 // Makes a scene contain itself forever.
 type Command =
-  | measure(scene: cli.File)  // print where the copies converge
+  | poster(scene: cli.File, Poster)  // draw one picture
+  | measure(scene: cli.File)         // print where the copies converge
+
+data Poster {
+  out: cli.FileOrDash,   // the PPM file to write, or - for standard output
+  size: Pixels = 1600,   // pixels along the longer side
+  samples: Samples = 3,  // smooth each pixel with N by N samples
+}
 
 Command is cli.Cli
+Poster is cli.Cli { out as "-o --out" }
 
 type Failure = refused(Text) | read_failed(Text) | write_failed(Text)
 
@@ -24,6 +34,27 @@ fn read_scene(file: cli.File) -> Scene {
   Scene(drawing) catch misfit { fail Failure.refused("{file.text()}: {misfit.message}") }
 }
 
+// A file is replaced only once all of it has been drawn.
+fn save(scene_path: Path, out: Path?, draw: fn(fn([u8]) fails io.Error) fails io.Error) {
+  {
+    if out is some(path) and io.is_same_file(scene_path, path) {
+      fail Failure.refused("the picture would overwrite the scene")
+    }
+
+    io.save_or_print(out, draw)
+  } catch io.Error(e) {
+    fail Failure.write_failed("{e}")
+  }
+}
+
+fn poster(file: cli.File, options: Poster) {
+  scene = read_scene(file)
+  grid = Grid(scene.drawing.canvas, options.size, options.samples)
+  save(file.path(), options.out.path(), add => {
+    grid.write_ppm(point => tracing.color_seen(scene, point), add)
+  })
+}
+
 fn measure(file: cli.File) {
   text = report.measurements(read_scene(file))
   io.with_stdout(add => add(text)) catch e { fail Failure.write_failed("{e}") }
@@ -31,6 +62,7 @@ fn measure(file: cli.File) {
 
 fn run(command: Command) {
   match command {
+    :poster(file, options) => poster(file, options)
     :measure(file) => measure(file)
   }
 }

@@ -1,11 +1,13 @@
 // These tests run the real main on a simulated machine.
-import server/scenarios { CommandResult, run_command, write_file }
+import server/scenarios {
+  CommandResult, check_all_or_nothing, read_file, read_file_bytes, run_command, write_file,
+}
 
 const room = """
   canvas 80 60 white
   rect 0,0 40,30 red
   opening rect 20,20 60,50
-  front rect 50,0 55,60 blue
+  front rect 49,0 56,60 blue
   """
 
 fn with_tool(steps: fn()) {
@@ -53,5 +55,68 @@ test "a missing file or a wrong command line exits with 2" with scenarios {
       == CommandResult { exit_code: 2, stderr: "hotel: \"x\": no such file or folder\n" }
     expect run_command("").exit_code == 2
     expect run_command("--help").stdout.contains("usage")
+  })
+}
+
+// Spells a saved picture with a letter for each pixel, after checking its header.
+fn letters(name: Str, width: Int, height: Int) -> Text {
+  file = read_file_bytes(name) else panic("it was saved")
+  pixels = file.strip_prefix("P6\n{width} {height}\n255\n") else panic("it has that size")
+  pixels.chunks(3 * width).map(row => row.chunks(3).map(rgb => letter(rgb)).join("")).join("\n")
+}
+
+fn letter(rgb: [u8]) -> Text {
+  match rgb {
+    [255, 255, 255] => "."
+    [255, 0, 0] => "R"
+    [0, 0, 255] => "B"
+    else => "?"
+  }
+}
+
+test "a poster has the scene in its own opening, behind the post" with scenarios {
+  with_tool(() => {
+    expect run_command("poster room -o out --size 16 --samples 1") == CommandResult {}
+    expect letters("out", 16, 12) == """
+      RRRRRRRR..B.....
+      RRRRRRRR..B.....
+      RRRRRRRR..B.....
+      RRRRRRRR..B.....
+      RRRRRRRR.BB.....
+      RRRRRRRR.BB.....
+      ....RRRRBBB.....
+      .......RBBB.....
+      ........BBB.....
+      .........BB.....
+      ..........B.....
+      ..........B.....
+      """
+  })
+}
+
+test "a refused run leaves the old picture, and the scene is never overwritten" with scenarios {
+  with_tool(() => {
+    write_file("out", "old")
+    write_file("wide", "canvas 80 60 white\nopening rect 0,20 80,50")
+    expect run_command("poster wide -o out").exit_code == 1
+    expect run_command("poster room -o out --size 0").exit_code == 2
+    expect read_file("out") == "old"
+
+    expect run_command("poster room -o ./room") == refusal("the picture would overwrite the scene")
+    expect read_file("room") == room
+  })
+}
+
+test "a picture that can't be saved exits with 3" with scenarios {
+  with_tool(() => {
+    expect run_command("poster room -o nowhere/out --size 4")
+      == CommandResult { exit_code: 3, stderr: "hotel: \"nowhere/out\": no such file or folder\n" }
+  })
+}
+
+test "whatever fails, the picture is the old one or the new one" with scenarios {
+  with_tool(() => {
+    write_file("out", "old")
+    check_all_or_nothing("poster room -o out --size 4")
   })
 }

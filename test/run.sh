@@ -35,3 +35,8 @@ expect_text err 'no such file or folder'
 
 expect_exit 0 "$PROGRAM" --help
 expect_text out usage
+
+expect_exit 0 "$PROGRAM" poster room -o room.ppm --size 80
+[ "$(wc -c < room.ppm)" -eq $((13 + 80 * 60 * 3)) ]
+expect_exit 0 "$PROGRAM" poster room -o - --size 80
+cmp out room.ppm
