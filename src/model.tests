@@ -8,6 +8,10 @@ import ./shapes { Point, Shape, Spot }
 
 pub fn scene_of(text: Str) -> Scene { Scene(scene_file.parse(text)) }
 
+const lobby_text: Str = embed "../scenes/lobby.scene"
+
+pub fn lobby() -> Scene { scene_of(lobby_text) }
+
 pub type Across = Int where 0 <= it <= 60
 pub type Down = Int where 0 <= it <= 40
 pub type Radius = Int where 1 <= it <= 19

@@ -30,9 +30,14 @@ test "the point where the copies converge has the ground's color" {
   expect color_seen(scene_of(room), vec2(40.0, 40.0)) == white
 }
 
-test "tracing agrees with painting the copies one over another" (sketch: Sketch) {
-  scene = sketch.scene() else return
+fn check_against_painting(scene: Scene) {
   for point in model.probes(scene) {
     expect model.paint(scene, point, 0, model.depth(scene)) == color_seen(scene, point)
   }
 }
+
+test "tracing agrees with painting the copies one over another" (sketch: Sketch) {
+  check_against_painting(sketch.scene() else return)
+}
+
+test "tracing the lobby agrees with painting it" { check_against_painting(model.lobby()) }
