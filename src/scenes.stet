@@ -39,6 +39,14 @@ pub fn Drawing.color_at(self, point: Point) -> Color? {
   top_color(@backdrop, point) else @ground
 }
 
+// The radius around the point within which the next copy shows through. It's 0 if it doesn't here.
+pub fn Drawing.clearance(self, point: Point) -> F64 {
+  if @color_at(point) is not none { return 0.0 }
+  var radius = @opening.edge_distance(point)
+  for painted in @foreground { radius = min(radius, painted.shape.edge_distance(point)) }
+  radius
+}
+
 fn top_color(layer: [Painted], point: Point) -> Color? {
   layer.last_where(painted => painted.shape.contains(point))?.color
 }

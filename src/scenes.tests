@@ -48,3 +48,8 @@ test "a drawing is only a scene if its opening shrinks it" {
   expect Scene(porthole(49)).nesting.scale.float() == 0.98
   expect Scene(porthole(50)) fails :too_large
 }
+
+test "the clear space around a point ends at the opening's edge or at the foreground" {
+  expect [34.0, 50.0, 68.0, 20.0].map(x => porthole(20).clearance(vec2(x, 50.0)))
+    == [4.0, 9.0, 0.0, 0.0]
+}

@@ -95,3 +95,27 @@ fn is_inside_polygon(corners: Corners, point: Point) -> Bool {
 
   is_inside
 }
+
+// How far the point is from the outline, whether it's inside or outside.
+pub fn Shape.edge_distance(self, point: Point) -> F64 {
+  match @outline {
+    :circle(center, radius) => ((point - center.point()).length() - F64(radius)).abs()
+    :polygon(corners) => {
+      var nearest = F64.infinity(), previous = corners[corners.size - 1]
+      for corner in corners {
+        nearest = min(nearest, side_distance(previous, corner, point))
+        previous = corner
+      }
+
+      nearest
+    }
+  }
+}
+
+fn side_distance(from: Spot, to: Spot, point: Point) -> F64 {
+  offset = point - from.point()
+  if from == to { return offset.length() }
+  side = to.point() - from.point()
+  along = (offset.dot(side) / side.length_squared()).clamp(0.0, 1.0)
+  (offset - side * along).length()
+}

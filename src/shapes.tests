@@ -50,3 +50,14 @@ test "a triangle holds the points that are on the same side of all its sides" (
     }
   }
 }
+
+test "the distance to an outline is to its nearest side, corner or arc" {
+  square = polygon_of([(0, 0), (10, 0), (10, 0), (10, 10), (0, 10)]) else panic("it has an area")
+  expect square.edge_distance(vec2(2.0, 5.0)) == 2.0
+  expect square.edge_distance(vec2(5.0, -3.0)) == 3.0
+  expect square.edge_distance(vec2(13.0, 14.0)) == 5.0
+
+  disc = circle(Spot { x: 0, y: 0 }, 7)
+  expect disc.edge_distance(vec2(3.0, 4.0)) == 2.0
+  expect disc.edge_distance(vec2(6.0, 8.0)) == 3.0
+}
