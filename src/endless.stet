@@ -1,0 +1,66 @@
+// The picture that goes on outward as well as inward, so that it has no outermost copy. Only such a
+// picture can be twisted into a spiral.
+import colors { Color }
+import math { tau }
+import vectors { vec2 }
+import ./scenes { Scene }
+import ./shapes { Point }
+import ./tracing
+import ./winding { Arms, Polar, Source, Winding, steps, whole }
+
+pub type Endless {
+  scene: Scene,
+  pub readonly winding: Winding,
+  anchor: F64,        // Straight above the center at this distance, the spiral matches the drawing.
+  clear_radius: F64,  // A whole number of copies from the anchor, with nothing drawn inside it.
+}
+
+// Whatever covered the center would be infinitely large further out, and would hide everything.
+pub table Blocked | message: Str {
+  by_foreground   | "a front shape hides the point where the copies converge"
+  by_edge         | "the copies converge on or past the edge of the opening"
+}
+
+// A center that's on an edge can be rounded off it, though by far less than this.
+const least_clearance = 1e-7
+
+pub fn Endless.new(take scene: Scene, arms: Arms) -> Endless {
+  center = scene.nesting.center()
+  opening = scene.drawing.opening
+  if not opening.contains(center) or opening.edge_distance(center) < least_clearance {
+    fail Blocked.by_edge
+  }
+
+  clearance = scene.drawing.clearance(center)
+  if clearance < least_clearance { fail Blocked.by_foreground }
+
+  // This is about halfway from the opening to the canvas's edge, where the main subject stands.
+  canvas = scene.drawing.canvas
+  anchor = (F64(canvas.width * canvas.height) * scene.nesting.scale.float()).sqrt() / 2.0
+  log_growth = scene.nesting.growth().ln()
+  copies_inward = ((anchor / clearance).ln() / log_growth).ceil()
+  clear_radius = anchor * (-copies_inward * log_growth).exp()
+  Endless { scene, winding: Winding { arms, log_growth }, anchor, clear_radius }
+}
+
+pub fn Endless.color_seen(self, point: Point) -> Color {
+  offset = point - @scene.nesting.center()
+  if offset == vec2(0.0, 0.0) { return @scene.drawing.ground }
+  tracing.color_seen(@scene, @place_of(@winding.source(@polar(offset))))
+}
+
+// Angles go clockwise from straight up.
+fn Endless.polar(self, offset: Point) -> Polar {
+  Polar {
+    reach: steps((offset.length() / @anchor).ln() / @winding.log_growth * F64(whole)),
+    angle: steps(offset.x.atan2(-offset.y) / tau * F64(whole)),
+  }
+}
+
+// Chooses the ring just outside the clear radius. Every larger copy is clear there, so the drawing
+// can be traced as if it were the outermost.
+fn Endless.place_of(self, source: Source) -> Point {
+  radius = @clear_radius * (F64(source.reach) / F64(whole) * @winding.log_growth).exp()
+  angle = F64(source.angle) / F64(whole) * tau
+  @scene.nesting.center() + vec2(angle.sin(), -angle.cos()) * radius
+}

@@ -1,0 +1,68 @@
+import ./model { Sketch, scene_of }
+
+type FewArms = Int where -5 <= it <= 5
+
+const red = colors.rgb(255, 0, 0)
+
+// The spiral as it's usually written: the offset, as a complex number, to the power 1 - ik.
+fn complex_power(endless: Endless, point: Point) -> Point {
+  center = endless.scene.nesting.center()
+  k = F64(endless.winding.arms) * -endless.scene.nesting.scale.float().ln() / tau
+  z = (point - center) / endless.anchor
+  (log_size, angle) = (z.length().ln(), z.x.atan2(-z.y))
+  turned = angle - k * log_size
+  center + vec2(turned.sin(), -turned.cos()) * (log_size + k * angle).exp() * endless.anchor
+}
+
+fn check_against_painting(endless: Endless) {
+  depth = 3 * model.depth(endless.scene)
+  for point in model.probes(endless.scene).first_items(40) {
+    painted = model.paint(endless.scene, complex_power(endless, point), -depth, depth)
+    expect painted == endless.color_seen(point)
+  }
+}
+
+test "a spiral agrees with painting the copies and taking a complex power" (
+  sketch: Sketch,
+  arms: FewArms,
+) {
+  check_against_painting(Endless(sketch.scene() else return, arms) catch _ { return })
+}
+
+test "the lobby's spiral agrees with them too" {
+  check_against_painting(Endless(model.lobby(), each(-3..4)))
+}
+
+test "a walk around the center crosses the door's frame once for each arm" {
+  target = scene_of("canvas 100 100 white\ncircle 50,50 30 red\nopening circle 50,50 25")
+  arms = each(-7, -1, 0, 1, 2, 3, 12)
+  spiral = Endless(target, arms)
+  is_red = List.filled_by(721, i => {
+    angle = F64(i) / 720.0 * tau
+    spiral.color_seen(vec2(50.0 + 33.0 * angle.cos(), 50.0 + 33.0 * angle.sin())) == red
+  })
+
+  expect List.filled_by(720, i => is_red[i + 1] and not is_red[i]).count(x => x) == arms.abs()
+}
+
+test "the lobby's spiral is the same on both sides of the line where its angles start again" {
+  spiral = Endless(model.lobby(), each(-3..4))
+  center = model.lobby().nesting.center()
+  for down in 1..570 {
+    expect spiral.color_seen(center + vec2(-1e-7, F64(down)))
+      == spiral.color_seen(center + vec2(1e-7, F64(down)))
+  }
+}
+
+test "the center has to be in plain view" {
+  canvas = "canvas 90 90 white\n"
+  door = "{canvas}opening rect 30,30 60,60\n"
+  expect Endless(scene_of("{door}front circle 45,45 1 red"), 1) fails :by_foreground
+  expect Endless(scene_of("{door}front polygon 0,90 90,0 0,0 red"), 1) fails :by_foreground
+  expect Endless(scene_of("{canvas}opening rect 30,60 60,90"), 1) fails :by_edge
+  expect Endless(scene_of("{canvas}opening rect 0,30 30,60"), 1) fails :by_edge
+  expect Endless(scene_of("{canvas}opening circle 11,11 10"), 1) fails :by_edge
+
+  beside = Endless(scene_of("{door}front circle 47,45 1 red"), 1)
+  expect beside.color_seen(vec2(45.0, 45.0)) == colors.rgb(255, 255, 255)
+}
