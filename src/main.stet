@@ -2,25 +2,33 @@
 import cli
 import io
 import system
+import ./endless { Endless }
 import ./pictures { Grid, Pixels, Samples }
 import ./report
 import ./scene_file
 import ./scenes { Scene }
 import ./tracing
+import ./winding { Arms }
 
 // Makes a scene contain itself forever.
 type Command =
-  | poster(scene: cli.File, Poster)  // draw one picture
-  | measure(scene: cli.File)         // print where the copies converge
+  | poster(scene: cli.File, Poster)    // draw one picture
+  | measure(scene: cli.File, Measure)  // print where the copies converge, and the spiral's twist
 
 data Poster {
   out: cli.FileOrDash,   // the PPM file to write, or - for standard output
+  arms: Arms = 0,        // the spiral's arms: 0 is straight, and below 0 winds the other way
   size: Pixels = 1600,   // pixels along the longer side
   samples: Samples = 3,  // smooth each pixel with N by N samples
 }
 
+data Measure {
+  arms: Arms = 1,  // the spiral's arms
+}
+
 Command is cli.Cli
 Poster is cli.Cli { out as "-o --out" }
+Measure is cli.Cli
 
 type Failure = refused(Text) | read_failed(Text) | write_failed(Text)
 
@@ -32,6 +40,12 @@ fn read_scene(file: cli.File) -> Scene {
   }
 
   Scene(drawing) catch misfit { fail Failure.refused("{file.text()}: {misfit.message}") }
+}
+
+fn make_endless(file: cli.File, scene: Scene, arms: Arms) -> Endless {
+  Endless(scene, arms) catch blocked {
+    fail Failure.refused("{file.text()}: {report.only_straight(blocked)}")
+  }
 }
 
 // A file is replaced only once all of it has been drawn.
@@ -49,21 +63,26 @@ fn save(scene_path: Path, out: Path?, draw: fn(fn([u8]) fails io.Error) fails io
 
 fn poster(file: cli.File, options: Poster) {
   scene = read_scene(file)
+  spiral: Endless? = if options.arms == 0 { none } else { make_endless(file, scene, options.arms) }
   grid = Grid(scene.drawing.canvas, options.size, options.samples)
   save(file.path(), options.out.path(), add => {
-    grid.write_ppm(point => tracing.color_seen(scene, point), add)
+    if spiral is some(endless) {
+      grid.write_ppm(point => endless.color_seen(point), add)
+    } else {
+      grid.write_ppm(point => tracing.color_seen(scene, point), add)
+    }
   })
 }
 
-fn measure(file: cli.File) {
-  text = report.measurements(read_scene(file))
+fn measure(file: cli.File, options: Measure) {
+  text = report.measurements(read_scene(file), options.arms)
   io.with_stdout(add => add(text)) catch e { fail Failure.write_failed("{e}") }
 }
 
 fn run(command: Command) {
   match command {
     :poster(file, options) => poster(file, options)
-    :measure(file) => measure(file)
+    :measure(file, options) => measure(file, options)
   }
 }
 

@@ -18,15 +18,21 @@ fn refusal(message: Str) -> CommandResult {
   CommandResult { exit_code: 1, stderr: "hotel: {message}\n" }
 }
 
-test "measure prints where the copies converge" with scenarios {
+test "measure prints where the copies converge, and the twist" with scenarios {
   with_tool(() => {
     expect run_command("measure room") == CommandResult {
       stdout: """
         The copies converge at 40,40.
         Each is 50% of the size of the one before.
+        A spiral of 1 arm joins up with a twist of 6.2953 degrees, and winds inward clockwise.
 
         """,
     }
+
+    expect run_command("measure room --arms -2").stdout.ends_with(
+      "2 arms joins up with a twist of 12.4421 degrees, and winds inward counterclockwise.\n"
+    )
+    expect run_command("measure room --arms 0").stdout.ends_with("there's no twist.\n")
   })
 }
 
@@ -118,5 +124,30 @@ test "whatever fails, the picture is the old one or the new one" with scenarios 
   with_tool(() => {
     write_file("out", "old")
     check_all_or_nothing("poster room -o out --size 4")
+  })
+}
+
+test "each whole number of arms gives its own poster, and no other number is taken" with scenarios {
+  with_tool(() => {
+    var posters = Set<Text>()
+    for arms in -2..=2 {
+      expect run_command("poster room -o out --size 40 --arms {arms}") == CommandResult {}
+      posters.add(letters("out", 40, 30))
+    }
+
+    expect posters.size == 5
+    expect run_command("poster room -o out --arms 1.5").exit_code == 2
+  })
+}
+
+test "a scene whose center is hidden only makes a straight poster" with scenarios {
+  with_tool(() => {
+    write_file("hidden", "{room}\nfront circle 40,40 3 blue")
+    why = "a front shape hides the point where the copies converge, "
+      + "so only a straight poster can be drawn"
+    expect run_command("poster hidden -o out --arms 1") == refusal("hidden: {why}")
+    expect read_file_bytes("out") is none
+    expect run_command("measure hidden").stdout.ends_with("Note: {why}.\n")
+    expect run_command("poster hidden -o out --size 8") == CommandResult {}
   })
 }
