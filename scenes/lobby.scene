@@ -87,6 +87,11 @@ polygon 358,880 542,880 657,1200 243,1200 #b3242c
 polygon 368,880 532,880 634,1200 266,1200 #e9b44c
 polygon 373,880 527,880 623,1200 277,1200 #b3242c
 
+// A doorstep closes the frame into a ring, which a spiral turns into one long ribbon.
+rect 204,880 696,926 #b9812b
+rect 213,880 687,917 #e9b44c
+rect 238,880 662,890 #14232b
+
 // The doorway
 opening polygon 250,880 250,547 252,521 257,495 265,470 277,447 291,425 309,406 328,388 350,374 373,362 398,354 424,349 450,347 476,349 502,354 527,362 550,374 572,388 591,406 609,425 623,447 635,470 643,495 648,521 650,547 650,880
 
