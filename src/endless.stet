@@ -1,12 +1,12 @@
 // The picture that goes on outward as well as inward, so that it has no outermost copy. Only such a
-// picture can be twisted into a spiral.
+// picture can be twisted into a spiral, or zoomed in a loop.
 import colors { Color }
 import math { tau }
 import vectors { vec2 }
 import ./scenes { Scene }
 import ./shapes { Point }
 import ./tracing
-import ./winding { Arms, Polar, Source, Winding, steps, whole }
+import ./winding { Arms, Frames, Polar, Source, Winding, Zoom, steps, whole, zoom_at }
 
 pub type Endless {
   scene: Scene,
@@ -43,10 +43,10 @@ pub fn Endless.new(take scene: Scene, arms: Arms) -> Endless {
   Endless { scene, winding: Winding { arms, log_growth }, anchor, clear_radius }
 }
 
-pub fn Endless.color_seen(self, point: Point) -> Color {
+pub fn Endless.color_seen(self, point: Point, zoom: Zoom = 0) -> Color {
   offset = point - @scene.nesting.center()
   if offset == vec2(0.0, 0.0) { return @scene.drawing.ground }
-  tracing.color_seen(@scene, @place_of(@winding.source(@polar(offset))))
+  tracing.color_seen(@scene, @place_of(@winding.source(@polar(offset), zoom)))
 }
 
 // Angles go clockwise from straight up.
@@ -63,4 +63,11 @@ fn Endless.place_of(self, source: Source) -> Point {
   radius = @clear_radius * (F64(source.reach) / F64(whole) * @winding.log_growth).exp()
   angle = F64(source.angle) / F64(whole) * tau
   @scene.nesting.center() + vec2(angle.sin(), -angle.cos()) * radius
+}
+
+// The frame after the loop's last has the same color as its first, at every point.
+pub proof fn loop_closes(endless: Endless, frames: Frames, point: Point) {
+  claim if endless.color_seen(point, zoom_at(0, frames)) returns first {
+    if endless.color_seen(point, zoom_at(frames, frames)) returns again { again == first }
+  }
 }

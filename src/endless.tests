@@ -66,3 +66,18 @@ test "the center has to be in plain view" {
   beside = Endless(scene_of("{door}front circle 47,45 1 red"), 1)
   expect beside.color_seen(vec2(45.0, 45.0)) == colors.rgb(255, 255, 255)
 }
+
+// A straight zoom only magnifies, by the same factor in each frame. A spiral's also turns.
+test "each frame is the first one, magnified and turned about the center" {
+  arms = each(0, 1, -3)
+  endless = Endless(model.lobby(), arms)
+  center = model.lobby().nesting.center()
+  frame = each(0..=6)
+  k = F64(arms) * 2.25.ln() / tau
+  log_factor = 2.25.ln() * F64(frame) / 6.0 / (1.0 + k * k)
+  turn = vec2((k * log_factor).cos(), (k * log_factor).sin())
+  for point in model.probes(model.lobby()) {
+    moved = center + (point - center).rotate(turn) * log_factor.exp()
+    expect endless.color_seen(moved, zoom_at(frame, 6)) == endless.color_seen(point, 0)
+  }
+}

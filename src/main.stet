@@ -8,11 +8,12 @@ import ./report
 import ./scene_file
 import ./scenes { Scene }
 import ./tracing
-import ./winding { Arms }
+import ./winding { Arms, Frames }
 
 // Makes a scene contain itself forever.
 type Command =
   | poster(scene: cli.File, Poster)    // draw one picture
+  | zoom(scene: cli.File, Zoom)        // draw a looping zoom, as one PPM image after another
   | measure(scene: cli.File, Measure)  // print where the copies converge, and the spiral's twist
 
 data Poster {
@@ -22,12 +23,22 @@ data Poster {
   samples: Samples = 3,  // smooth each pixel with N by N samples
 }
 
+data Zoom {
+  out: cli.FileOrDash,   // the PPM file to write, or - for standard output
+  arms: Arms = 0,        // the spiral's arms: 0 is straight, and below 0 winds the other way
+  size: Pixels = 640,    // pixels along the longer side
+  samples: Samples = 3,  // smooth each pixel with N by N samples
+  frames: Frames = 48,   // the frames in the loop
+  only: Size?,           // draw just frame N, counting from 0
+} where (only else 0) <= frames, "--only is above --frames"
+
 data Measure {
   arms: Arms = 1,  // the spiral's arms
 }
 
 Command is cli.Cli
 Poster is cli.Cli { out as "-o --out" }
+Zoom is cli.Cli { out as "-o --out" }
 Measure is cli.Cli
 
 type Failure = refused(Text) | read_failed(Text) | write_failed(Text)
@@ -74,6 +85,19 @@ fn poster(file: cli.File, options: Poster) {
   })
 }
 
+fn zoom(file: cli.File, options: Zoom) {
+  scene = read_scene(file)
+  endless = make_endless(file, scene, options.arms)
+  grid = Grid(scene.drawing.canvas, options.size, options.samples)
+  (first, last) = if options.only is some(frame) { (frame, frame) } else { (0, options.frames - 1) }
+  save(file.path(), options.out.path(), add => {
+    for frame in first..=last {
+      depth = winding.zoom_at(frame, options.frames)
+      grid.write_ppm(point => endless.color_seen(point, depth), add)
+    }
+  })
+}
+
 fn measure(file: cli.File, options: Measure) {
   text = report.measurements(read_scene(file), options.arms)
   io.with_stdout(add => add(text)) catch e { fail Failure.write_failed("{e}") }
@@ -82,6 +106,7 @@ fn measure(file: cli.File, options: Measure) {
 fn run(command: Command) {
   match command {
     :poster(file, options) => poster(file, options)
+    :zoom(file, options) => zoom(file, options)
     :measure(file, options) => measure(file, options)
   }
 }

@@ -109,6 +109,7 @@ test "a refused run leaves the old picture, and the scene is never overwritten" 
     expect read_file("out") == "old"
 
     expect run_command("poster room -o ./room") == refusal("the picture would overwrite the scene")
+    expect run_command("zoom room -o room") == refusal("the picture would overwrite the scene")
     expect read_file("room") == room
   })
 }
@@ -146,8 +147,38 @@ test "a scene whose center is hidden only makes a straight poster" with scenario
     why = "a front shape hides the point where the copies converge, "
       + "so only a straight poster can be drawn"
     expect run_command("poster hidden -o out --arms 1") == refusal("hidden: {why}")
+    expect run_command("zoom hidden -o out") == refusal("hidden: {why}")
     expect read_file_bytes("out") is none
     expect run_command("measure hidden").stdout.ends_with("Note: {why}.\n")
     expect run_command("poster hidden -o out --size 8") == CommandResult {}
+  })
+}
+
+fn drawn(arguments: Str) -> List<u8> {
+  expect run_command("{arguments} -o out --size 24") == CommandResult {}
+  read_file_bytes("out") else panic("it was saved")
+}
+
+test "a zoom's frames all differ, and the one after the last is the first" with scenarios {
+  command = "zoom room --frames 5 --arms {each(0, 1, -2)}"
+  with_tool(() => {
+    frames = [0, 1, 2, 3, 4].map(frame => drawn("{command} --only {frame}"))
+    expect Set.of(frames).size == 5
+    expect drawn(command) == frames.flat_map(frame => frame)
+    expect drawn("{command} --only 5") == frames[0]
+  })
+}
+
+test "a spiral's zoom starts from its poster" with scenarios {
+  with_tool(() => {
+    expect drawn("zoom room --arms 2 --only 0") == drawn("poster room --arms 2")
+  })
+}
+
+test "a zoom needs a frame, and has none beyond the one that closes its loop" with scenarios {
+  with_tool(() => {
+    for options in ["--frames 0", "--only -1", "--frames 5 --only 6"] {
+      expect run_command("zoom room -o out {options}").exit_code == 2
+    }
   })
 }

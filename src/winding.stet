@@ -1,4 +1,4 @@
-// The arithmetic of the spiral, in whole steps so that it repeats exactly.
+// The arithmetic of the spiral and the zoom, in whole steps so that they repeat exactly.
 //
 // A position is a reach, which is the logarithm of its distance from the center, and an angle. The
 // endless picture repeats with each copy along the one, and with each turn along the other. A
@@ -23,6 +23,11 @@ pub data Polar { reach: Reach, angle: Angle }
 // A position within one copy and one turn.
 pub data Source { reach: Fraction, angle: Fraction }
 
+// How far the view has moved into the opening, up to one whole copy.
+pub type Zoom = Int where 0 <= it <= whole
+
+pub type Frames = Int where 1 <= it <= 1_000_000
+
 // The natural logarithm of how much larger each copy is than the next, which is at most a million.
 pub type LogGrowth = F64 where 0.0 < it <= 14.0
 
@@ -39,9 +44,9 @@ pub fn Winding.turns_per_copy(self) -> F64 {
 }
 
 // Where the straight picture has what the spiral shows at `seen`.
-pub fn Winding.source(self, seen: Polar) -> Source {
+pub fn Winding.source(self, seen: Polar, zoom: Zoom) -> Source {
   Source {
-    reach: @unwound_reach(seen).floor_mod(whole),
+    reach: (@unwound_reach(seen) - zoom).floor_mod(whole),
     angle: (seen.angle - @turn_at(seen.reach)).floor_mod(whole),
   }
 }
@@ -54,14 +59,29 @@ fn Winding.turn_at(self, reach: Reach) -> Int {
 
 pub fn steps(amount: F64) -> Int { amount.round().to_int() else panic("a position is finite") }
 
-pub proof fn turns_meet(winding: Winding, before: Polar, after: Polar) {
+// Frames are numbered from 0, so frame number `frames` is the one after the loop's last.
+pub fn zoom_at(frame: Int, frames: Frames) -> Zoom {
+  require 0 <= frame <= frames
+
+  frame * whole / frames
+}
+
+pub proof fn zoom_is_steady(frame: Int, frames: Frames) {
+  require 0 <= frame < frames
+
+  // The loop goes exactly one copy deep, and each frame does its share of that, to within a step.
+  claim zoom_at(0, frames) == 0 and zoom_at(frames, frames) == whole
+  claim (zoom_at(frame + 1, frames) - zoom_at(frame, frames) - whole / frames) is 0 | 1
+}
+
+pub proof fn turns_meet(winding: Winding, before: Polar, after: Polar, zoom: Zoom) {
   require after.reach == before.reach, after.angle == before.angle + whole
 
   // Going once around crosses exactly as many copies as there are arms.
   claim winding.unwound_reach(after) - winding.unwound_reach(before) == winding.arms * whole
 
   // It comes back to the same place in the drawing, so there's no seam.
-  claim if winding.source(before) returns place {
-    if winding.source(after) returns again { again == place }
+  claim if winding.source(before, zoom) returns place {
+    if winding.source(after, zoom) returns again { again == place }
   }
 }

@@ -11,13 +11,13 @@ test "one arm gives the twist of Escher's Print Gallery" {
     angle: start.angle + steps(157.6255960832 / 360.0 * F64(whole)),
   }
 
-  expect is_near(print_gallery.source(repeat).reach, print_gallery.source(start).reach)
-  expect is_near(print_gallery.source(repeat).angle, print_gallery.source(start).angle)
+  expect is_near(print_gallery.source(repeat, 0).reach, print_gallery.source(start, 0).reach)
+  expect is_near(print_gallery.source(repeat, 0).angle, print_gallery.source(start, 0).angle)
   expect print_gallery.twist().to_degrees().is_near(41.43, 0.01)
 }
 
 test "with no arms, nothing is twisted" (reach: i32, angle: i32) {
   straight = Winding { arms: 0, log_growth: 2.0 }
-  expect straight.source(Polar { reach, angle })
+  expect straight.source(Polar { reach, angle }, 0)
     == Source { reach: Int(reach).floor_mod(whole), angle: Int(angle).floor_mod(whole) }
 }
