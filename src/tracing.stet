@@ -3,6 +3,9 @@ import colors { Color }
 import ./scenes { Scene, is_on_top }
 import ./shapes { Point }
 
+// Above this growth, there are too few copies for leaping over them to be worth its cost.
+const leap_below = 1.05
+
 // The color at `start`, when the drawing is the outermost copy.
 pub fn color_seen(scene: Scene, start: Point) -> Color {
   claim every at in 0..scene.drawing.foreground.size {
@@ -29,7 +32,16 @@ fn color_through_opening(scene: Scene, start: Point) -> Color {
   // The offset is kept apart from the center, whose rounding could swallow a small step.
   var offset = start - center
   loop {
-    offset = offset * growth
+    offset = offset * if growth < leap_below { leap(scene, offset) } else { growth }
     if scene.drawing.color_at(center + offset) is some(color) { return color }
   }
+}
+
+// The growth of as many steps as fit in the clear space around the point, or else of one. An
+// opening that barely shrinks the scene would otherwise take millions of steps for each pixel.
+fn leap(scene: Scene, offset: Point) -> F64 {
+  growth = scene.nesting.growth()
+  room = scene.drawing.clearance(scene.nesting.center() + offset)
+  steps = ((room / offset.length()).log1p() / growth.ln()).floor()
+  growth.pow(max(steps, 1.0))
 }

@@ -1,5 +1,5 @@
 import vectors { vec2 }
-import ./model { Sketch, scene_of }
+import ./model { Figure, Sketch, scene_of }
 
 const white = colors.rgb(255, 255, 255)
 const red = colors.rgb(255, 0, 0)
@@ -41,3 +41,20 @@ test "tracing agrees with painting the copies one over another" (sketch: Sketch)
 }
 
 test "tracing the lobby agrees with painting it" { check_against_painting(model.lobby()) }
+
+test "leaping over clear copies misses nothing that painting shows" (sketch: Sketch) {
+  opening = each(Figure.block((1, 1), (59, 39)), Figure.triangle([(1, 1), (59, 5), (25, 39)]))
+  scene = Sketch { ..sketch, opening }.scene() else panic("the opening shrinks the scene")
+  expect scene.nesting.growth() < leap_below
+  check_against_painting(scene)
+}
+
+test "a million copies deep, a wire in the foreground is still found" {
+  scene = scene_of("""
+    canvas 1000000 1000000 white
+    opening circle 500000,500000 499999
+    front rect 600000,0 600002,1000000 blue
+    """)
+  expect color_seen(scene, vec2(500000.001, 500000.0)) == blue
+  expect color_seen(scene, vec2(499999.999, 500000.0)) == white
+}

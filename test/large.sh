@@ -1,0 +1,36 @@
+#!/bin/sh
+# Draws the largest and slowest kinds of input with the built program, $PROGRAM.
+set -eu
+
+expect_size() {
+  [ "$(wc -c < "$1")" -eq "$2" ] || { echo "$1 doesn't have $2 bytes"; exit 1; }
+}
+
+# An opening that barely shrinks the scene. Without leaps, the straight poster takes many minutes.
+cat > barely <<END
+canvas 1000000 1000000 white
+rect 0,0 500000,500000 red
+opening circle 500000,500000 499999
+front polygon 0,600000 400000,520000 0,700000 blue
+END
+
+# The opening that shrinks it most.
+printf 'canvas 1000000 1000000 white\nopening rect 500000,500000 500001,500001\n' > pinhole
+
+for scene in barely pinhole; do
+  for arms in 0 -1000 1000; do
+    timeout 60 "$PROGRAM" poster $scene -o out.ppm --size 400 --arms $arms
+    expect_size out.ppm $((15 + 400 * 400 * 3))
+  done
+
+  "$PROGRAM" zoom $scene -o first.ppm --size 50 --arms 7 --frames 1000000 --only 0
+  "$PROGRAM" zoom $scene -o again.ppm --size 50 --arms 7 --frames 1000000 --only 1000000
+  cmp first.ppm again.ppm
+done
+
+# The longest side, and the most samples.
+printf 'canvas 10000 20 white\nopening circle 5000,10 9\n' > banner
+"$PROGRAM" poster banner -o out.ppm --size 100000 --samples 1
+expect_size out.ppm $((18 + 100000 * 200 * 3))
+"$PROGRAM" poster barely -o out.ppm --size 20 --samples 16
+expect_size out.ppm $((13 + 20 * 20 * 3))
