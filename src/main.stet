@@ -17,14 +17,14 @@ type Command =
   | measure(scene: cli.File, Measure)  // print where the copies converge, and the spiral's twist
 
 data Poster {
-  out: cli.FileOrDash,   // the PPM file to write, or - for standard output
+  out: cli.FileOrDash,   // the PPM file to write
   arms: Arms = 0,        // the spiral's arms: 0 is straight, and below 0 winds the other way
   size: Pixels = 1600,   // pixels along the longer side
   samples: Samples = 3,  // smooth each pixel with N by N samples
 }
 
 data Zoom {
-  out: cli.FileOrDash,   // the PPM file to write, or - for standard output
+  out: cli.FileOrDash,   // the PPM file to write
   arms: Arms = 0,        // the spiral's arms: 0 is straight, and below 0 winds the other way
   size: Pixels = 640,    // pixels along the longer side
   samples: Samples = 3,  // smooth each pixel with N by N samples
