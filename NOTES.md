@@ -19,3 +19,15 @@
 4. My spiral has the whole number of arms that I asked for, and no seam where its turns meet.
 5. The frame after my loop's last is identical to its first, and the zoom never jumps.
 6. A run that's refused leaves my files as they were, and my scene is never overwritten.
+
+## Other rules
+- Where the opening and the canvas differ in shape, the copy sits so that the point of convergence
+  is as far across and down the opening's box, in proportion, as it is across and down the canvas.
+- The point of convergence itself has the canvas's color, unless something is drawn over it.
+- A polygon that crosses itself is filled by the even-odd rule. One whose corners are all in line is
+  refused, and so is a rect with no width or height.
+- Shapes other than the opening may reach past the canvas, which crops them.
+- A spiral keeps the drawing's place and size at one point straight above the point of convergence,
+  about halfway from the opening to the canvas's edge.
+- A zoom moves into the opening. A spiral's zoom also turns, and starts from that spiral's poster.
+- The shorter side of a picture is rounded to the nearest pixel, and is at least one.
