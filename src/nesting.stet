@@ -19,10 +19,7 @@ pub table Misfit | message: Str {
 // Finds the smallest copy that covers the box around the opening.
 pub fn fit(canvas: Canvas, opening: Bounds) -> Nesting {
   claim (fails Misfit.too_large) == not shrinks(canvas, opening)
-  claim succeeds
-    == (shrinks(canvas, opening)
-      and 0 <= opening.left < opening.right <= canvas.width
-      and 0 <= opening.top < opening.bottom <= canvas.height)
+  claim succeeds == is_usable(canvas, opening)
   claim if succeeds {
     is_between(result.center_x, opening.left, opening.right)
       and is_between(result.center_y, opening.top, opening.bottom)
@@ -76,6 +73,12 @@ pub fn Nesting.growth(self) -> F64 { F64(@scale.under) / F64(@scale.over) }
 
 spec fn shrinks(canvas: Canvas, opening: Bounds) -> Bool {
   opening.right - opening.left < canvas.width and opening.bottom - opening.top < canvas.height
+}
+
+pub spec fn is_usable(canvas: Canvas, opening: Bounds) -> Bool {
+  shrinks(canvas, opening)
+    and 0 <= opening.left < opening.right <= canvas.width
+    and 0 <= opening.top < opening.bottom <= canvas.height
 }
 
 spec fn is_between(position: Ratio, start: Int, end: Int) -> Bool {

@@ -21,6 +21,12 @@ pub type Scene { pub readonly drawing: Drawing, pub readonly nesting: Nesting }
   claim @drawing.opening.bounds.bottom - @drawing.opening.bounds.top < @drawing.canvas.height
 
 pub fn Scene.new(take drawing: Drawing) -> Scene {
+  claim succeeds == nesting.is_usable(old drawing.canvas, old drawing.opening.bounds)
+  claim if succeeds {
+    result.drawing == old drawing
+      and result.nesting == nesting.fit(old drawing.canvas, old drawing.opening.bounds)
+  }
+
   Scene { nesting: nesting.fit(drawing.canvas, drawing.opening.bounds), drawing }
 }
 
@@ -30,9 +36,12 @@ pub fn Drawing.color_at(self, point: Point) -> Color? {
     if is_on_top(@foreground, at, point) { result == @foreground[at].color }
   }
 
-  claim (result is none)
-    == (@opening.contains(point)
-      and every painted in @foreground { not painted.shape.contains(point) })
+  claim (result is none) == (@opening.contains(point) and is_bare(@foreground, point))
+  claim if is_bare(@foreground, point) and not @opening.contains(point) {
+    (if is_bare(@backdrop, point) { result == @ground }) and every at in 0..@backdrop.size {
+      if is_on_top(@backdrop, at, point) { result == @backdrop[at].color }
+    }
+  }
 
   if top_color(@foreground, point) is some(color) { return color }
   if @opening.contains(point) { return none }
@@ -56,4 +65,8 @@ pub spec fn is_on_top(layer: [Painted], at: Int, point: Point) -> Bool {
   0 <= at < layer.size
     and layer[at].shape.contains(point)
     and every later in at + 1..layer.size { not layer[later].shape.contains(point) }
+}
+
+spec fn is_bare(layer: [Painted], point: Point) -> Bool {
+  every painted in layer { not painted.shape.contains(point) }
 }

@@ -45,6 +45,8 @@ pub fn Winding.turns_per_copy(self) -> F64 {
 
 // Where the straight picture has what the spiral shows at `seen`.
 pub fn Winding.source(self, seen: Polar, zoom: Zoom) -> Source {
+  claim (seen.reach + @arms * seen.angle - zoom - result.reach) % whole == 0
+
   Source {
     reach: (@unwound_reach(seen) - zoom).floor_mod(whole),
     angle: (seen.angle - @turn_at(seen.reach)).floor_mod(whole),
