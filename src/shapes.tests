@@ -37,19 +37,28 @@ test "two triangles that share a side leave no gap and don't overlap" {
   expect upper.contains(point) != lower.contains(point)
 }
 
-test "a triangle holds the points that are on the same side of all its sides" (
-  corners: [(Small, Small); 3],
-) {
+// A side is at most 12 across and 12 down, so none passes through a point at these fractions.
+const off_every_side = vec2(0.5 + 1.0 / 1024.0, 0.5 + 25.0 / 1024.0)
+
+fn check_triangle(corners: [(Small, Small); 3]) {
   triangle = polygon(corners.map(((x, y)) => Spot { x, y })) else return
   points = corners.map(((x, y)) => vec2(F64(x), F64(y)))
   for x in -7..7 {
     for y in -7..7 {
-      point = vec2(F64(x) + 0.37, F64(y) + 0.59)  // No side passes through this.
+      point = vec2(F64(x), F64(y)) + off_every_side
       turns = [0, 1, 2].count(i => (points[(i + 1) % 3] - points[i]).cross(point - points[i]) > 0.0)
       expect triangle.contains(point) == (turns is 0 | 3)
     }
   }
 }
+
+test "a triangle holds the points that are on the same side of all its sides" (
+  corners: [(Small, Small); 3],
+) {
+  check_triangle(corners)
+}
+
+test "so does a steep, thin one" { check_triangle([(0, 0), (1, 1), (0, -6)]) }
 
 test "the distance to an outline is to its nearest side, corner or arc" {
   square = polygon_of([(0, 0), (10, 0), (10, 0), (10, 10), (0, 10)]) else panic("it has an area")
