@@ -1,6 +1,6 @@
 // Fits a copy of the canvas into the opening, in exact arithmetic.
 import vectors { vec2 }
-import ./shapes { Bounds, Length, Point }
+import ./shapes { Bounds, Edge, Length, Point }
 
 pub data Canvas { width: Length, height: Length }
 
@@ -49,6 +49,8 @@ pub fn fit(canvas: Canvas, opening: Bounds) -> Nesting {
     Ratio { over: height, under: canvas.height }
   }
 
+  proof large_enough_covers(scale, canvas.width, opening.left, opening.right)
+  proof large_enough_covers(scale, canvas.height, opening.top, opening.bottom)
   Nesting {
     scale,
     center_x: fixed_point(canvas.width, opening.left, opening.right),
@@ -94,4 +96,17 @@ spec fn covers(scale: Ratio, center: Ratio, length: Int, start: Int, end: Int) -
 // center + scale * (position - center), multiplied by both denominators.
 spec fn shrunk(scale: Ratio, center: Ratio, position: Int) -> Int {
   center.over * scale.under + scale.over * (position * center.under - center.over)
+}
+
+// Shrinking toward the fixed point takes 0..length exactly onto start..end. Shrinking less covers
+// it.
+proof fn large_enough_covers(scale: Ratio, length: Length, start: Edge, end: Edge) {
+  require 0 <= start < end <= length and end - start < length
+  require scale.over * length >= (end - start) * scale.under
+
+  claim covers(scale, fixed_point(length, start, end), length, start, end)
+
+  spec spare = scale.over * length - (end - start) * scale.under
+  prove start * spare >= 0
+  prove (length - end) * spare >= 0
 }
