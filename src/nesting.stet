@@ -105,8 +105,4 @@ proof fn large_enough_covers(scale: Ratio, length: Length, start: Edge, end: Edg
   require scale.over * length >= (end - start) * scale.under
 
   claim covers(scale, fixed_point(length, start, end), length, start, end)
-
-  spec spare = scale.over * length - (end - start) * scale.under
-  prove start * spare >= 0
-  prove (length - end) * spare >= 0
 }
