@@ -1,3 +1,5 @@
+import math { tau }
+
 type Small = Int where -6 <= it <= 6
 
 fn polygon_of(corners: [(Int, Int)]) -> Shape? { polygon(corners.map(((x, y)) => Spot { x, y })) }
@@ -59,6 +61,48 @@ test "a triangle holds the points that are on the same side of all its sides" (
 }
 
 test "so does a steep, thin one" { check_triangle([(0, 0), (1, 1), (0, -6)]) }
+
+test "a star that's drawn in one stroke has a hole in its middle" {
+  star = polygon_of([(0, -10), (6, 8), (-10, -3), (10, -3), (-6, 8)]) else panic("it has an area")
+  expect star.contains(vec2(0.0, -6.0))
+  expect star.contains(vec2(7.0, -2.0))
+  expect not star.contains(vec2(0.0, 0.0))
+}
+
+// Adds up the angle that each side takes up, as seen from the point.
+fn turns_around(corners: [Point], point: Point) -> Int {
+  var angle = 0.0
+  for i, corner in corners {
+    (from, to) = (corner - point, corners[(i + 1) % corners.size] - point)
+    angle += from.cross(to).atan2(from.dot(to))
+  }
+
+  (angle / tau).round().to_int() else panic("the angles are finite")
+}
+
+fn check_even_odd(corners: [(Small, Small)]) {
+  shape = polygon(corners.map(((x, y)) => Spot { x, y })) else return
+  points = corners.map(((x, y)) => vec2(F64(x), F64(y)))
+  for x in -7..7 {
+    for y in -7..7 {
+      point = vec2(F64(x), F64(y)) + off_every_side
+      expect shape.contains(point) == (turns_around(points, point) % 2 != 0)
+    }
+  }
+}
+
+test "a polygon holds the points that it goes around an odd number of times" (
+  corners: List<(Small, Small)>,
+) {
+  check_even_odd(corners)
+}
+
+test "so does one that coils around its middle three times" {
+  outer: List<(Small, Small)> = [(-6, -6), (6, -6), (6, 6), (-6, 6)]
+  middle: List<(Small, Small)> = [(-4, -4), (4, -4), (4, 4), (-4, 4)]
+  inner: List<(Small, Small)> = [(-2, -2), (2, -2), (2, 2), (-2, 2)]
+  check_even_odd(outer + middle + inner)
+}
 
 test "the distance to an outline is to its nearest side, corner or arc" {
   square = polygon_of([(0, 0), (10, 0), (10, 0), (10, 10), (0, 10)]) else panic("it has an area")
