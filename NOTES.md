@@ -27,7 +27,10 @@
 - A polygon that crosses itself is filled by the even-odd rule. One whose corners are all in line is
   refused, and so is a rect with no width or height.
 - Shapes other than the opening may reach past the canvas, which crops them.
-- A spiral keeps the drawing's place and size at one point straight above the point of convergence,
-  about halfway from the opening to the canvas's edge.
+- A spiral keeps the drawing's place at one point straight above the point of convergence. Take the
+  canvas and its first copy as squares of the same areas: that point's distance is the geometric
+  mean of half their sides. On a square canvas with a centered opening, that's about halfway from
+  the opening to the edge. Around that point the drawing is turned by the twist, and shrunk by the
+  twist's cosine.
 - A zoom moves into the opening. A spiral's zoom also turns, and starts from that spiral's poster.
 - The shorter side of a picture is rounded to the nearest pixel, and is at least one.

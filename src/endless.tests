@@ -4,20 +4,10 @@ type FewArms = Int where -5 <= it <= 5
 
 const red = colors.rgb(255, 0, 0)
 
-// The spiral as it's usually written: the offset, as a complex number, to the power 1 - ik.
-fn complex_power(endless: Endless, point: Point) -> Point {
-  center = endless.scene.nesting.center()
-  k = F64(endless.winding.arms) * -endless.scene.nesting.scale.float().ln() / tau
-  z = (point - center) / endless.anchor
-  (log_size, angle) = (z.length().ln(), z.x.atan2(-z.y))
-  turned = angle - k * log_size
-  center + vec2(turned.sin(), -turned.cos()) * (log_size + k * angle).exp() * endless.anchor
-}
-
-fn check_against_painting(endless: Endless) {
-  depth = 3 * model.depth(endless.scene)
-  for point in model.probes(endless.scene).first_items(40) {
-    painted = model.paint(endless.scene, complex_power(endless, point), -depth, depth)
+fn check_against_painting(scene: Scene, arms: Arms, endless: Endless) {
+  depth = 3 * model.depth(scene)
+  for point in model.probes(scene).first_items(40) {
+    painted = model.paint(scene, model.untwist(scene, arms, point), -depth, depth)
     expect painted == endless.color_seen(point)
   }
 }
@@ -26,11 +16,31 @@ test "a spiral agrees with painting the copies and taking a complex power" (
   sketch: Sketch,
   arms: FewArms,
 ) {
-  check_against_painting(Endless(sketch.scene() else return, arms) catch _ { return })
+  scene = sketch.scene() else return
+  check_against_painting(scene, arms, Endless(scene, arms) catch _ { return })
 }
 
 test "the lobby's spiral agrees with them too" {
-  check_against_painting(Endless(model.lobby(), each(-3..4)))
+  arms = each(-3..4)
+  check_against_painting(model.lobby(), arms, Endless(model.lobby(), arms))
+}
+
+// The canvas has the area of a square that reaches 600 from its middle, and the copy's reaches 150.
+// Their geometric mean is 300, and the copies converge at 800,500.
+const hall = "canvas 1600 900 white\nopening rect 600,375 1000,600\n"
+
+test "every spiral leaves a dot at its anchor where it was drawn" {
+  spiral = Endless(scene_of("{hall}circle 800,200 2 red"), each(-5..=5))
+  expect spiral.color_seen(vec2(800.0, 200.0)) == red
+  expect spiral.color_seen(vec2(800.0, 195.0)) != red
+  expect spiral.color_seen(vec2(800.0, 205.0)) != red
+}
+
+test "around the anchor, the drawing is turned by the twist and shrunk by its cosine" {
+  spiral = Endless(scene_of("{hall}circle 810,200 1 red"), each(-5..=5))
+  twist = spiral.winding.twist()
+  moved = vec2(800.0, 200.0) + vec2(twist.cos(), twist.sin()) * (10.0 * twist.cos())
+  expect spiral.color_seen(moved) == red
 }
 
 test "a walk around the center crosses the door's frame once for each arm" {

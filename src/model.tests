@@ -1,5 +1,6 @@
 // Generated scenes, and a slow and obvious way to paint them, for other modules' tests.
 import colors { Color }
+import math { tau }
 import vectors { vec2 }
 import ./nesting { Canvas }
 import ./scene_file
@@ -91,4 +92,22 @@ pub fn paint(scene: Scene, point: Point, outermost: Int, deepest: Int) -> Color?
 // Enough copies to shrink the scene 100,000 times, which is smaller than any probe's distance.
 pub fn depth(scene: Scene) -> Int {
   (0.00001.ln() / scene.nesting.scale.float().ln()).ceil().to_int() else panic("it shrinks")
+}
+
+// Where the straight picture has what a spiral shows at this point. This is the spiral as it's
+// usually written: the offset from the center, as a complex number, to the power 1 - ik.
+pub fn untwist(scene: Scene, arms: Int, point: Point) -> Point {
+  center = scene.nesting.center()
+  k = F64(arms) * -scene.nesting.scale.float().ln() / tau
+  z = (point - center) / anchor(scene)
+  (log_size, angle) = (z.length().ln(), z.x.atan2(-z.y))
+  turned = angle - k * log_size
+  center + vec2(turned.sin(), -turned.cos()) * (log_size + k * angle).exp() * anchor(scene)
+}
+
+// How far above the center a spiral leaves the drawing in place, as NOTES.md gives it.
+fn anchor(scene: Scene) -> F64 {
+  half_side = (F64(scene.drawing.canvas.width) * F64(scene.drawing.canvas.height)).sqrt() / 2.0
+  copy_half_side = half_side * scene.nesting.scale.float()
+  (half_side * copy_half_side).sqrt()
 }
