@@ -1,4 +1,5 @@
 // These tests run the real main on a simulated machine.
+import math { tau }
 import server/scenarios {
   CommandResult, check_all_or_nothing, read_file, read_file_bytes, run_command, write_file,
 }
@@ -180,5 +181,52 @@ test "a zoom needs a frame, and has none beyond the one that closes its loop" wi
     for options in ["--frames 0", "--only -1", "--frames 5 --only 6"] {
       expect run_command("zoom room -o out {options}").exit_code == 2
     }
+  })
+}
+
+// Outward from the opening, each copy has a red band, a blue one and a white one.
+const target = """
+  canvas 100 100 white
+  circle 50,50 40 blue
+  circle 50,50 32 red
+  opening circle 50,50 25
+  """
+
+// How many copies a path crosses, given the letters of the target's bands along it. It's below 0 if
+// the path goes inward. A step back cancels a step forward, so a jagged edge makes no difference.
+fn copies_outward(path: [u8]) -> F64 {
+  var bands = 0
+  for i in 1..path.size {
+    if "RB.R".bytes.contains(path[i - 1..i + 1]) { bands += 1 }
+    if "R.BR".bytes.contains(path[i - 1..i + 1]) { bands -= 1 }
+  }
+
+  F64(bands) / 3.0
+}
+
+// The letters on a clockwise walk around the middle of a picture that's 100 pixels square.
+fn clockwise_walk(name: Str) -> List<u8> {
+  picture = letters(name, 100, 100)
+  rows = picture.lines()
+  List.filled_by(361, degrees => {
+    angle = F64(degrees % 360) / 360.0 * tau
+    x = (50.0 + 45.0 * angle.sin()).to_int_clamped()
+    y = (50.0 - 45.0 * angle.cos()).to_int_clamped()
+    rows[y][x]
+  })
+}
+
+// An arm that winds inward clockwise passes inside someone who walks clockwise around a circle.
+test "a spiral has the arms that were asked for, winding as measure says" with scenarios {
+  command = each("poster target", "zoom target --frames 3 --only 1")
+  arms = each(-7, -1, 1, 2)
+  with_tool(() => {
+    write_file("target", target)
+    expect run_command("{command} -o out --size 100 --samples 1 --arms {arms}") == CommandResult {}
+    crossed = copies_outward(clockwise_walk("out"))
+    expect crossed == F64(arms)
+
+    direction = if crossed > 0.0 { "clockwise" } else { "counterclockwise" }
+    expect run_command("measure target --arms {arms}").stdout.ends_with("inward {direction}.\n")
   })
 }
