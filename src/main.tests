@@ -230,3 +230,27 @@ test "a spiral has the arms that were asked for, winding as measure says" with s
     expect run_command("measure target --arms {arms}").stdout.ends_with("inward {direction}.\n")
   })
 }
+
+// The pixels of each image in a saved file, after checking their headers.
+fn images(name: Str, width: Int, height: Int) -> List<List<u8>> {
+  header = "P6\n{width} {height}\n255\n"
+  file = read_file_bytes(name) else panic("it was saved")
+  file.chunks(header.size + 3 * width * height).map(image => {
+    copy image.strip_prefix(header) else panic("it has that size")
+  })
+}
+
+// As the view moves in, the picture spreads outward, so each pixel shows what was further in.
+test "a zoom's loop moves one copy into the opening, at every pixel" with scenarios {
+  arms = each(0, 1, -2)
+  with_tool(() => {
+    write_file("target", target)
+    expect run_command("zoom target -o out --size 10 --samples 1 --frames 8 --arms {arms}")
+      == CommandResult {}
+    frames = images("out", 10, 10)
+    for pixel in 0..100 {
+      path = frames.map(frame => letter(frame[3 * pixel..3 * pixel + 3])).join("")
+      expect copies_outward(path + path[..1]) == -1.0
+    }
+  })
+}
