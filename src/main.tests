@@ -1,4 +1,5 @@
 // These tests run the real main on a simulated machine.
+import colors
 import math { tau }
 import server/scenarios {
   CommandResult, check_all_or_nothing, read_file, read_file_bytes, run_command, write_file,
@@ -252,5 +253,34 @@ test "a zoom's loop moves one copy into the opening, at every pixel" with scenar
       path = frames.map(frame => letter(frame[3 * pixel..3 * pixel + 3])).join("")
       expect copies_outward(path + path[..1]) == -1.0
     }
+  })
+}
+
+// The grays that some white samples and some black ones can add up to, darkest first.
+fn possible_grays(count: Int) -> List<Int> {
+  List.filled_by(count + 1, white => {
+    (colors.linear_to_srgb(F64(white) / F64(count)) * 255.0).round().to_int_clamped()
+  })
+}
+
+test "N by N samples give a black and white scene just that many steps of gray" with scenarios {
+  command = each("poster ring", "poster ring --arms 1", "zoom ring --only 5")
+  (option, count) = each(("--samples 1", 1), ("--samples 2", 4), ("--samples 4", 16), ("", 9))
+  with_tool(() => {
+    write_file("ring", "canvas 100 100 white\ncircle 47,52 41 black\nopening circle 50,50 25")
+    expect run_command("{command} -o out --size 32 {option}") == CommandResult {}
+    grays = Set.of(images("out", 32, 32)[0].map(value => Int(value)))
+    expect grays.keys().sorted() == possible_grays(count)
+  })
+}
+
+test "a poster is 1,600 pixels long, and a zoom is 48 straight frames of 640" with scenarios {
+  with_tool(() => {
+    write_file("strip", "canvas 6400 4 white\nopening rect 1600,1 4800,3")
+    expect run_command("poster strip -o out --samples 1") == CommandResult {}
+    expect images("out", 1600, 1).size == 1
+    expect run_command("zoom strip -o out --samples 1 --only 0") == CommandResult {}
+    expect images("out", 640, 1).size == 1
+    expect drawn("zoom room --samples 1") == drawn("zoom room --samples 1 --frames 48 --arms 0")
   })
 }
