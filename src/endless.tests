@@ -5,14 +5,14 @@ type FewArms = Int where -5 <= it <= 5
 const red = colors.rgb(255, 0, 0)
 
 fn check_against_painting(scene: Scene, arms: Arms, endless: Endless) {
-  depth = 3 * model.depth(scene)
-  for point in model.probes(scene).first_items(40) {
-    painted = model.paint(scene, model.untwist(scene, arms, point), -depth, depth)
-    expect painted == endless.color_seen(point)
+  for i, point in model.probes(scene).first_items(40) {
+    frame = i % 5
+    expect model.paint_frame(scene, arms, F64(frame) / 5.0, point)
+      == endless.color_seen(point, zoom_at(frame, 5))
   }
 }
 
-test "a spiral agrees with painting the copies and taking a complex power" (
+test "a spiral's frames agree with painting the copies and taking a complex power" (
   sketch: Sketch,
   arms: FewArms,
 ) {

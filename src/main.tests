@@ -1,9 +1,12 @@
 // These tests run the real main on a simulated machine.
-import colors
+import colors { Color }
 import math { tau }
 import server/scenarios {
   CommandResult, check_all_or_nothing, read_file, read_file_bytes, run_command, write_file,
 }
+import vectors { vec2 }
+import ./model
+import ./shapes { Point }
 
 const room = """
   canvas 80 60 white
@@ -282,5 +285,57 @@ test "a poster is 1,600 pixels long, and a zoom is 48 straight frames of 640" wi
     expect run_command("zoom strip -o out --samples 1 --only 0") == CommandResult {}
     expect images("out", 640, 1).size == 1
     expect drawn("zoom room --samples 1") == drawn("zoom room --samples 1 --frames 48 --arms 0")
+  })
+}
+
+// No two sides of this are alike, and both front shapes reach over the opening.
+const porch = """
+  canvas 97 71 ivory
+  rect -9,52 120,80 sienna
+  circle 12,11 17 gold
+  polygon 78,3 95,31 70,44 teal
+  opening polygon 24,17 66,14 71,55 45,58 22,49
+  front polygon 55,70 59,8 67,69 navy
+  front circle 27,47 9 crimson
+  """
+
+// The porch at 20 by 15 pixels, each with the color of its middle.
+fn porch_pixels(color_at: fn(Point) -> Color?) -> List<u8> {
+  var bytes = List<u8>()
+  for y in 0..15 {
+    for x in 0..20 {
+      middle = vec2((F64(x) + 0.5) * 97.0 / 20.0, (F64(y) + 0.5) * 71.0 / 15.0)
+      color = color_at(middle) else panic("enough copies were painted")
+      bytes.extend([color.red(), color.green(), color.blue()])
+    }
+  }
+
+  bytes
+}
+
+fn drawn_porch(command: Str, options: Str) -> List<List<u8>> {
+  write_file("porch", porch)
+  expect run_command("{command} porch -o out --size 20 --samples 1 {options}") == CommandResult {}
+  images("out", 20, 15)
+}
+
+test "a straight poster's file is what painting the copies gives" with scenarios {
+  scene = model.scene_of(porch)
+  painted = porch_pixels(point => model.paint(scene, point, 0, model.depth(scene)))
+  with_tool(() => { expect drawn_porch("poster", "") == [painted] })
+}
+
+test "so is a spiral's, and each frame of a zoom" with scenarios {
+  scene = model.scene_of(porch)
+  arms = each(0, 1, -3)
+  painted = [0.0, 1.0, 2.0].map(frame => {
+    porch_pixels(point => model.paint_frame(scene, arms, frame / 3.0, point))
+  })
+
+  with_tool(() => {
+    expect drawn_porch("zoom", "--arms {arms} --frames 3") == painted
+    if arms != 0 {
+      expect drawn_porch("poster", "--arms {arms}") == [painted[0]]
+    }
   })
 }

@@ -96,7 +96,7 @@ pub fn depth(scene: Scene) -> Int {
 
 // Where the straight picture has what a spiral shows at this point. This is the spiral as it's
 // usually written: the offset from the center, as a complex number, to the power 1 - ik.
-pub fn untwist(scene: Scene, arms: Int, point: Point) -> Point {
+fn untwist(scene: Scene, arms: Int, point: Point) -> Point {
   center = scene.nesting.center()
   k = F64(arms) * -scene.nesting.scale.float().ln() / tau
   z = (point - center) / anchor(scene)
@@ -110,4 +110,12 @@ fn anchor(scene: Scene) -> F64 {
   half_side = (F64(scene.drawing.canvas.width) * F64(scene.drawing.canvas.height)).sqrt() / 2.0
   copy_half_side = half_side * scene.nesting.scale.float()
   (half_side * copy_half_side).sqrt()
+}
+
+// What a frame shows at this point, when the zoom has gone this share of a copy into the opening.
+// A spiral's poster is its frame at 0.
+pub fn paint_frame(scene: Scene, arms: Int, zoom: F64, point: Point) -> Color? {
+  center = scene.nesting.center()
+  zoomed = center + (untwist(scene, arms, point) - center) * scene.nesting.scale.float().pow(zoom)
+  paint(scene, zoomed, -3 * depth(scene), 3 * depth(scene))
 }
