@@ -56,9 +56,11 @@ away from the canvas's edges, and front shapes off that point. `measure` says wh
 
 ## What's proved
 
-- An opening whose box isn't both narrower and shorter than the canvas is refused. Any other box
-  that has an area and lies within the canvas is accepted.
-- The copy covers that box, is no larger than it needs to be, and converges on a point of the box.
+- An opening whose outline isn't both narrower and shorter than the canvas is refused. Any other
+  that lies within the canvas is accepted.
+- The box that's kept for a shape is the smallest one around its outline.
+- The copy covers the opening's box, is no larger than it needs to be, and converges on a point of
+  the box.
 - At each point of a straight poster, the topmost front shape there is what shows, and outside the
   opening the drawing is unchanged.
 - In the spiral's whole-number coordinates, one turn crosses exactly as many copies as there are
@@ -68,7 +70,7 @@ away from the canvas's edges, and front shapes off that point. `measure` says wh
 
 ## What's only tested
 
-- Reading a scene, finding the box around a shape, and deciding which points a shape holds.
+- Reading a scene, and deciding which points a shape holds.
 - The floating-point work: tracing through the deeper copies, their front shapes, and converting to
   and from the spiral's coordinates. It's compared with painting the copies one over another and
   taking a complex power, and the twist is compared with that of Escher's *Print Gallery*.

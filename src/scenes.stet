@@ -1,7 +1,7 @@
 // A drawing with an opening in it, and what one copy of it shows at each point.
 import colors { Color }
-import ./nesting { Canvas, Nesting }
-import ./shapes { Point, Shape }
+import ./nesting { Canvas, Misfit, Nesting }
+import ./shapes { Bounds, Outline, Point, Shape }
 
 pub data Painted { shape: Shape, color: Color }
 
@@ -21,6 +21,12 @@ pub type Scene { pub readonly drawing: Drawing, pub readonly nesting: Nesting }
   claim @drawing.opening.bounds.bottom - @drawing.opening.bounds.top < @drawing.canvas.height
 
 pub fn Scene.new(take drawing: Drawing) -> Scene {
+  // These are about the outline that was drawn, and don't rely on its box.
+  claim (fails Misfit.too_large) == not is_smaller(old drawing.opening.outline, old drawing.canvas)
+  claim succeeds
+    == (is_smaller(old drawing.opening.outline, old drawing.canvas)
+      and lies_within(old drawing.opening.outline, old drawing.canvas))
+
   claim succeeds == nesting.is_usable(old drawing.canvas, old drawing.opening.bounds)
   claim if succeeds {
     result.drawing == old drawing
@@ -69,4 +75,18 @@ pub spec fn is_on_top(layer: [Painted], at: Int, point: Point) -> Bool {
 
 spec fn is_bare(layer: [Painted], point: Point) -> Bool {
   every painted in layer { not painted.shape.contains(point) }
+}
+
+// Whether the outline is both narrower and shorter than the canvas.
+spec fn is_smaller(outline: Outline, canvas: Canvas) -> Bool {
+  match outline {
+    :circle(_, radius) => 2 * radius < canvas.width and 2 * radius < canvas.height
+    :polygon(corners) => every a in corners {
+      every b in corners { a.x - b.x < canvas.width and a.y - b.y < canvas.height }
+    }
+  }
+}
+
+spec fn lies_within(outline: Outline, canvas: Canvas) -> Bool {
+  shapes.is_around(Bounds { left: 0, top: 0, right: canvas.width, bottom: canvas.height }, outline)
 }

@@ -22,11 +22,15 @@ pub type Edge = Int where -2 * max_coordinate <= it <= 2 * max_coordinate
 pub data Bounds { left: Edge, top: Edge, right: Edge, bottom: Edge }
 
 // An outline, with the smallest box around it, which rules most points out quickly.
-pub type Shape { outline: Outline, pub readonly bounds: Bounds }
+pub type Shape { pub readonly outline: Outline, pub readonly bounds: Bounds }
+  claim is_around(@bounds, @outline) and touches_each_side(@outline, @bounds)
+  claim @bounds.left < @bounds.right and @bounds.top < @bounds.bottom
 
 pub fn Spot.point(self) -> Point { vec2(F64(@x), F64(@y)) }
 
 pub fn circle(center: Spot, radius: Length) -> Shape {
+  claim result.outline == :circle(center, radius)
+
   bounds = Bounds {
     left: center.x - radius,
     top: center.y - radius,
@@ -39,10 +43,18 @@ pub fn circle(center: Spot, radius: Length) -> Shape {
 
 // Returns none if the corners enclose nothing, because they're all on one line.
 pub fn polygon(take corners: List<Spot>) -> Shape? {
+  claim if result is some(shape) { shape.outline is :polygon(kept) and kept == old corners }
+
   if corners.size < 3 or are_in_line(corners) { return none }
   first = corners[0]
   var bounds = Bounds { left: first.x, top: first.y, right: first.x, bottom: first.y }
-  for corner in corners {
+  for at, corner in corners {
+    invariant every done in corners[..at] { holds(bounds, done) }
+    invariant any on in corners { on.x == bounds.left }
+    invariant any on in corners { on.y == bounds.top }
+    invariant any on in corners { on.x == bounds.right }
+    invariant any on in corners { on.y == bounds.bottom }
+
     bounds = Bounds {
       left: min(bounds.left, corner.x),
       top: min(bounds.top, corner.y),
@@ -118,4 +130,42 @@ fn side_distance(from: Spot, to: Spot, point: Point) -> F64 {
   side = to.point() - from.point()
   along = (offset.dot(side) / side.length_squared()).clamp(0.0, 1.0)
   (offset - side * along).length()
+}
+
+pub spec fn is_around(box: Bounds, outline: Outline) -> Bool {
+  match outline {
+    :polygon(corners) => every corner in corners { holds(box, corner) }
+    :circle(center, radius) => {
+      box.left + radius <= center.x <= box.right - radius
+        and box.top + radius <= center.y <= box.bottom - radius
+    }
+  }
+}
+
+spec fn holds(box: Bounds, spot: Spot) -> Bool {
+  box.left <= spot.x <= box.right and box.top <= spot.y <= box.bottom
+}
+
+spec fn touches_each_side(outline: Outline, box: Bounds) -> Bool {
+  match outline {
+    :polygon(corners) => {
+      (any corner in corners { corner.x == box.left })
+        and (any corner in corners { corner.y == box.top })
+        and (any corner in corners { corner.x == box.right })
+        and (any corner in corners { corner.y == box.bottom })
+    }
+    :circle(center, radius) => {
+      box.left + radius == center.x == box.right - radius
+        and box.top + radius == center.y == box.bottom - radius
+    }
+  }
+}
+
+// A shape's box is the smallest: the boxes around its outline are just those around that box.
+pub proof fn bounds_are_smallest(shape: Shape, box: Bounds) {
+  claim is_around(box, shape.outline)
+    == (box.left <= shape.bounds.left
+      and shape.bounds.right <= box.right
+      and box.top <= shape.bounds.top
+      and shape.bounds.bottom <= box.bottom)
 }
