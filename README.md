@@ -63,6 +63,9 @@ away from the canvas's edges, and front shapes off that point. `measure` says wh
   the box.
 - At each point of a straight poster, the topmost front shape there is what shows, and outside the
   opening the drawing is unchanged.
+- At any depth, a straight poster shows the nearest copy that has something at that point. So a
+  copy's front shapes cover all the deeper copies. This is proved if each copy is at most 95% of the
+  size of the one before, at every point but the one where they converge.
 - In the spiral's whole-number coordinates, one turn crosses exactly as many copies as there are
   arms, and comes back to the same place in the drawing.
 - The frame after a loop's last has the same color as the first at every point. From one frame to
@@ -71,8 +74,8 @@ away from the canvas's edges, and front shapes off that point. `measure` says wh
 ## What's only tested
 
 - Reading a scene, and deciding which points a shape holds.
-- The floating-point work: tracing through the deeper copies, their front shapes, and converting to
-  and from the spiral's coordinates. It's compared with painting the copies one over another and
-  taking a complex power, and the twist is compared with that of Escher's *Print Gallery*.
+- Tracing when the copies are over 95% of the size, where it leaps over those that are clear.
+- Converting to and from the spiral's coordinates. It's compared with painting the copies one over
+  another and taking a complex power, and the twist with that of Escher's *Print Gallery*.
 - Making pixels from points, which frames are written, and that the looped frame's bytes are equal.
 - That a refused or failed run leaves the old picture, and that the scene is never overwritten.

@@ -17,23 +17,46 @@ pub fn color_seen(scene: Scene, start: Point) -> Color {
   // Only the opening is changed.
   claim if not scene.drawing.opening.contains(start) { scene.drawing.color_at(start) == result }
 
-  scene.drawing.color_at(start) else color_through_opening(scene, start)
+  // Each copy covers the deeper ones, wherever it has a wall or a front shape.
+  claim if is_traced_copy_by_copy(scene, start) { is_from_nearest_copy(scene, start, result) }
+  claim if is_traced_copy_by_copy(scene, start) { front_covers_deeper(scene, start, result) } by {
+    if is_traced_copy_by_copy(scene, start) { nearest_copy_is_in_front(scene, start, result) }
+  }
+
+  color = scene.drawing.color_at(start) else return color_through_opening(scene, start)
+  proof only_one_is_nearest(scene, start, 0, color)
+  color
 }
 
 // The next copy shows at this point what the drawing has further from the center. So each step
 // moves outward, and the walk ends no later than when it leaves the opening.
 fn color_through_opening(scene: Scene, start: Point) -> Color {
+  proved require scene.drawing.color_at(start) is none
+
+  claim if is_traced_copy_by_copy(scene, start) { is_from_nearest_copy(scene, start, result) }
+
   center = scene.nesting.center()
   growth = scene.nesting.growth()
+  prove if is_traced_copy_by_copy(scene, start) { growth >= leap_below }
 
   // The center itself is in the opening of every copy, so none of them gives it a color.
   if start == center { return scene.drawing.ground }
 
   // The offset is kept apart from the center, whose rounding could swallow a small step.
   var offset = start - center
+  spec var depth = 0
   loop {
+    invariant depth >= 0
+    invariant if growth >= leap_below {
+      identical(offset, offset_in_copy(scene, start, depth)) and is_in_view(scene, start, depth + 1)
+    }
+
     offset = offset * if growth < leap_below { leap(scene, offset) } else { growth }
-    if scene.drawing.color_at(center + offset) is some(color) { return color }
+    spec depth += 1
+    if scene.drawing.color_at(center + offset) is some(color) {
+      proof if growth >= leap_below { only_one_is_nearest(scene, start, depth, color) }
+      return color
+    }
   }
 }
 
@@ -44,4 +67,82 @@ fn leap(scene: Scene, offset: Point) -> F64 {
   room = scene.drawing.clearance(scene.nesting.center() + offset)
   steps = ((room / offset.length()).log1p() / growth.ln()).floor()
   growth.pow(max(steps, 1.0))
+}
+
+// The claims about deeper copies leave out the center, which is the same point in all of them, and
+// the scenes that shrink so little that the walk leaps.
+pub spec fn is_traced_copy_by_copy(scene: Scene, start: Point) -> Bool {
+  start != scene.nesting.center()
+    and 100 * scene.nesting.scale.over <= 95 * scene.nesting.scale.under
+}
+
+// Whether this is the color of the nearest copy that has one at `start`.
+pub spec fn is_from_nearest_copy(scene: Scene, start: Point, color: Color) -> Bool {
+  every depth: Size {
+    if is_in_view(scene, start, depth) and color_in_copy(scene, start, depth) is some(drawn) {
+      color == drawn
+    }
+  }
+}
+
+// Where any copy has a front shape, the color is that shape's, or else it's from a nearer copy.
+pub spec fn front_covers_deeper(scene: Scene, start: Point, color: Color) -> Bool {
+  every depth: Size {
+    every at, front in scene.drawing.foreground {
+      if is_on_top(scene.drawing.foreground, at, place_in_copy(scene, start, depth)) {
+        if is_in_view(scene, start, depth) {
+          color == front.color
+        } else {
+          any nearer in 0..depth { color_in_copy(scene, start, nearer) == color }
+        }
+      }
+    }
+  }
+}
+
+// Whether every nearer copy lets this one show through at `start`. The drawing itself is copy 0.
+spec fn is_in_view(scene: Scene, start: Point, depth: Int) -> Bool {
+  every nearer in 0..depth { color_in_copy(scene, start, nearer) is none }
+}
+
+spec fn color_in_copy(scene: Scene, start: Point, depth: Int) -> Color? {
+  scene.drawing.color_at(place_in_copy(scene, start, depth))
+}
+
+// The point of the drawing that this copy has at `start`.
+spec fn place_in_copy(scene: Scene, start: Point, depth: Int) -> Point {
+  if depth == 0 { start } else { scene.nesting.center() + offset_in_copy(scene, start, depth) }
+}
+
+spec fn offset_in_copy(scene: Scene, start: Point, depth: Int) -> Point {
+  if depth <= 0 { return start - scene.nesting.center() }
+  offset_in_copy(scene, start, depth - 1) * scene.nesting.growth()
+}
+
+proof fn only_one_is_nearest(scene: Scene, start: Point, depth: Int, color: Color) {
+  require depth >= 0, is_in_view(scene, start, depth), color_in_copy(scene, start, depth) == color
+
+  claim is_from_nearest_copy(scene, start, color)
+}
+
+proof fn nearest_copy_is_in_front(scene: Scene, start: Point, color: Color) {
+  require is_from_nearest_copy(scene, start, color)
+
+  claim front_covers_deeper(scene, start, color)
+
+  prove every depth: Size {
+    is_in_view(scene, start, depth)
+      or any nearer in 0..depth { color_in_copy(scene, start, nearer) == color }
+  } by {
+    in_view_or_hidden(scene, start, depth, color)
+  }
+}
+
+proof fn in_view_or_hidden(scene: Scene, start: Point, depth: Size, color: Color) {
+  require is_from_nearest_copy(scene, start, color)
+
+  claim is_in_view(scene, start, depth)
+    or any nearer in 0..depth { color_in_copy(scene, start, nearer) == color }
+
+  if depth > 0 { in_view_or_hidden(scene, start, depth - 1, color) }
 }
