@@ -60,7 +60,7 @@ away from the canvas's edges, and front shapes off that point. `measure` says wh
   that lies within the canvas is accepted.
 - The box that's kept for a shape is the smallest one around its outline.
 - The copy covers the opening's box, is no larger than it needs to be, and converges on a point of
-  the box.
+  the box. The floats that tracing uses for that point and for the scale are right to 14 digits.
 - At each point of a straight poster, the topmost front shape there is what shows, and outside the
   opening the drawing is unchanged.
 - At any depth, a straight poster shows the nearest copy that has something at that point. So a

@@ -1,6 +1,6 @@
 // Fits a copy of the canvas into the opening, in exact arithmetic.
 import vectors { vec2 }
-import ./shapes { Bounds, Edge, Length, Point }
+import ./shapes { Bounds, Edge, Length, Point, max_coordinate }
 
 pub data Canvas { width: Length, height: Length }
 
@@ -9,6 +9,8 @@ pub data Ratio { over: Int, under: Length }
 // Each copy is the one before it, shrunk by `scale` toward the center.
 pub type Nesting { pub readonly scale: Ratio, center_x: Ratio, center_y: Ratio }
   claim 0 < @scale.over < @scale.under
+  claim 0 <= @center_x.over <= max_coordinate * max_coordinate
+  claim 0 <= @center_y.over <= max_coordinate * max_coordinate
 
 pub table Misfit | message: Str {
   too_large      | "the opening doesn't shrink the scene: make it narrower and shorter than the canvas"
@@ -68,10 +70,24 @@ fn fixed_point(length: Length, start: Int, end: Int) -> Ratio {
 pub fn Ratio.float(self) -> F64 { F64(@over) / F64(@under) }
 
 // The point where the copies converge.
-pub fn Nesting.center(self) -> Point { vec2(@center_x.float(), @center_y.float()) }
+pub fn Nesting.center(self) -> Point {
+  claim is_rounded(result.x, @center_x.over, @center_x.under)
+  claim is_rounded(result.y, @center_y.over, @center_y.under)
+
+  vec2(@center_x.float(), @center_y.float())
+}
 
 // How many times larger each copy is than the next.
-pub fn Nesting.growth(self) -> F64 { F64(@scale.under) / F64(@scale.over) }
+pub fn Nesting.growth(self) -> F64 {
+  claim is_rounded(result, @scale.under, @scale.over)
+
+  F64(@scale.under) / F64(@scale.over)
+}
+
+// Whether the float is this fraction, to 14 digits.
+spec fn is_rounded(value: F64, over: Int, under: Int) -> Bool {
+  (value * F64(under) - F64(over)).abs() <= 1e-14 * F64(over).abs() + 1e-30
+}
 
 spec fn shrinks(canvas: Canvas, opening: Bounds) -> Bool {
   opening.right - opening.left < canvas.width and opening.bottom - opening.top < canvas.height
