@@ -66,6 +66,9 @@ away from the canvas's edges, and front shapes off that point. `measure` says wh
 - At any depth, a straight poster shows the nearest copy that has something at that point. So a
   copy's front shapes cover all the deeper copies. This is proved if each copy is at most 95% of the
   size of the one before, at every point but the one where they converge.
+- A spiral or a zoom is only made if the point of convergence is in the opening, with no front shape
+  over it. Every other point of it is moved to a place in the drawing, and from there the copies
+  cover each other as in a straight poster, with the same limits.
 - In the spiral's whole-number coordinates, one turn crosses exactly as many copies as there are
   arms, and comes back to the same place in the drawing.
 - The frame after a loop's last has the same color as the first at every point. From one frame to
@@ -77,5 +80,6 @@ away from the canvas's edges, and front shapes off that point. `measure` says wh
 - Tracing when the copies are over 95% of the size, where it leaps over those that are clear.
 - Converting to and from the spiral's coordinates. It's compared with painting the copies one over
   another and taking a complex power, and the twist with that of Escher's *Print Gallery*.
+- That the larger copies around a spiral or a zoom have nothing at the place a point is moved to.
 - Making pixels from points, which frames are written, and that the looped frame's bytes are equal.
 - That a refused or failed run leaves the old picture, and that the scene is never overwritten.

@@ -5,15 +5,17 @@ import math { tau }
 import vectors { vec2 }
 import ./scenes { Scene }
 import ./shapes { Point }
-import ./tracing
+import ./tracing { front_covers_deeper, is_from_nearest_copy, is_traced_copy_by_copy }
 import ./winding { Arms, Frames, Polar, Source, Winding, Zoom, steps, whole, zoom_at }
 
 pub type Endless {
-  scene: Scene,
+  pub readonly scene: Scene,
   pub readonly winding: Winding,
   anchor: F64,        // Straight above the center at this distance, the spiral matches the drawing.
   clear_radius: F64,  // A whole number of copies from the anchor, with nothing drawn inside it.
 }
+  // The center is in the opening, with no front shape over it.
+  claim @scene.drawing.color_at(@scene.nesting.center()) is none
 
 // Whatever covered the center would be infinitely large further out, and would hide everything.
 pub table Blocked | message: Str {
@@ -25,6 +27,8 @@ pub table Blocked | message: Str {
 const least_clearance = 1e-7
 
 pub fn Endless.new(take scene: Scene, arms: Arms) -> Endless {
+  claim if succeeds { result.scene == old scene and result.winding.arms == arms }
+
   center = scene.nesting.center()
   opening = scene.drawing.opening
   if not opening.contains(center) or opening.edge_distance(center) < least_clearance {
@@ -44,9 +48,24 @@ pub fn Endless.new(take scene: Scene, arms: Arms) -> Endless {
 }
 
 pub fn Endless.color_seen(self, point: Point, zoom: Zoom = 0) -> Color {
+  // Twisting and zooming only move points, so the copies cover each other as in a straight poster.
+  claim if @untwist(point, zoom) returns some(place) {
+    if is_traced_copy_by_copy(@scene, place) {
+      is_from_nearest_copy(@scene, place, result) and front_covers_deeper(@scene, place, result)
+    }
+  }
+
+  place = @untwist(point, zoom) else return @scene.drawing.ground
+  tracing.color_seen(@scene, place)
+}
+
+// A place where the straight poster has what's seen at this point. The center has none.
+fn Endless.untwist(self, point: Point, zoom: Zoom) -> Point? {
+  claim (result is none) == (point - @scene.nesting.center() == vec2(0.0, 0.0))
+
   offset = point - @scene.nesting.center()
-  if offset == vec2(0.0, 0.0) { return @scene.drawing.ground }
-  tracing.color_seen(@scene, @place_of(@winding.source(@polar(offset), zoom)))
+  if offset == vec2(0.0, 0.0) { return none }
+  @place_of(@winding.source(@polar(offset), zoom))
 }
 
 // Angles go clockwise from straight up.

@@ -91,3 +91,33 @@ test "each frame is the first one, magnified and turned about the center" {
     expect endless.color_seen(moved, zoom_at(frame, 6)) == endless.color_seen(point, 0)
   }
 }
+
+// The proof that front shapes cover deeper copies starts from the drawing, so it relies on this.
+fn check_larger_copies_are_clear(endless: Endless) {
+  center = endless.scene.nesting.center()
+  for i, point in model.probes(endless.scene) {
+    place = endless.untwist(point, zoom_at(i % 7, 7)) else panic("no probe is at the center")
+    for level in 1..6 {
+      in_larger = center + (place - center) * endless.scene.nesting.scale.float().powi(level)
+      expect endless.scene.drawing.color_at(in_larger) is none
+    }
+  }
+}
+
+test "no larger copy has anything at the place that a point is traced from" (
+  sketch: Sketch,
+  arms: FewArms,
+) {
+  check_larger_copies_are_clear(Endless(sketch.scene() else return, arms) catch _ { return })
+}
+
+test "nor does it if a front shape or the opening's edge almost touches the center" {
+  obstacle = each(
+    "opening rect 300,300 600,600\nfront circle 461,450 10 red",
+    "opening rect 300,300 600,600\nfront rect 0,0 900,449 red",
+    "opening polygon 300,300 600,300 600,600 449,451 300,600",
+    "opening rect 9,9 891,891\nfront polygon 0,0 900,0 450,449 red",
+  )
+
+  check_larger_copies_are_clear(Endless(scene_of("canvas 900 900 white\n{obstacle}"), each(0, 3)))
+}
