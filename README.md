@@ -73,6 +73,8 @@ away from the canvas's edges, and front shapes off that point. `measure` says wh
   arms, and comes back to the same place in the drawing.
 - The frame after a loop's last has the same color as the first at every point. From one frame to
   the next, the zoom advances by an equal share of a copy, to within 2^-32 of one.
+- A run that's refused, or can't read its scene, writes no file. A picture is only saved under a
+  name that the system has just said isn't the scene's file.
 
 ## What's only tested
 
@@ -82,4 +84,5 @@ away from the canvas's edges, and front shapes off that point. `measure` says wh
   another and taking a complex power, and the twist with that of Escher's *Print Gallery*.
 - That the larger copies around a spiral or a zoom have nothing at the place a point is moved to.
 - Making pixels from points, which frames are written, and that the looped frame's bytes are equal.
-- That a refused or failed run leaves the old picture, and that the scene is never overwritten.
+- That a run that's killed or can't finish writing leaves the old picture or the whole new one, and
+  that a link to the scene is recognized as the scene.

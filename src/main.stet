@@ -41,6 +41,15 @@ Poster is cli.Cli { out as "-o --out" }
 Zoom is cli.Cli { out as "-o --out" }
 Measure is cli.Cli
 
+// A picture is all that's ever written, and only to a file that was found not to be the scene.
+claim never uses files except [io.read_text, io.is_same_file, io.save_or_print]
+
+claim before io.save_or_print(out, _) {
+  if out is some(path) {
+    any io.read_text(scene_path, _) returned _ { io.is_same_file(scene_path, path) returned false }
+  }
+}
+
 type Failure = refused(Text) | read_failed(Text) | write_failed(Text)
 
 fn read_scene(file: cli.File) -> Scene {
@@ -104,6 +113,9 @@ fn measure(file: cli.File, options: Measure) {
 }
 
 fn run(command: Command) {
+  // A run that's refused hasn't begun to write.
+  claim if fails Failure.refused(_) | Failure.read_failed(_) { io.save_or_print never called }
+
   match command {
     :poster(file, options) => poster(file, options)
     :zoom(file, options) => zoom(file, options)

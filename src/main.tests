@@ -127,9 +127,10 @@ test "a picture that can't be saved exits with 3" with scenarios {
 }
 
 test "whatever fails, the picture is the old one or the new one" with scenarios {
+  command = each("poster room", "zoom room --frames 2")
   with_tool(() => {
     write_file("out", "old")
-    check_all_or_nothing("poster room -o out --size 4")
+    check_all_or_nothing("{command} -o out --size 4")
   })
 }
 

@@ -40,3 +40,21 @@ expect_exit 0 "$PROGRAM" poster room -o room.ppm --size 80
 [ "$(wc -c < room.ppm)" -eq $((13 + 80 * 60 * 3)) ]
 expect_exit 0 "$PROGRAM" poster room -o - --size 80
 cmp out room.ppm
+
+# The scene isn't overwritten under another name, whichever of the two is the link.
+cp room kept
+ln -s room soft
+ln room hard
+for names in 'room -o soft' 'soft -o room' 'room -o hard'; do
+  for command in poster zoom; do
+    expect_exit 1 "$PROGRAM" $command $names --size 8
+    expect_text err 'would overwrite the scene'
+    cmp room kept
+  done
+done
+
+# Output that's lost is reported.
+if [ -w /dev/full ]; then
+  expect_exit 3 sh -c '"$PROGRAM" measure room > /dev/full'
+  expect_exit 3 sh -c '"$PROGRAM" poster room -o - --size 8 > /dev/full'
+fi
