@@ -1,4 +1,5 @@
 import vectors { vec2 }
+import ./model { Sketch }
 
 const sample = """
   // A porthole, with a cat in front of it.
@@ -28,6 +29,31 @@ test "each kind of line goes to its own layer" {
   expect drawing.color_at(vec2(2.0, 2.0)) == colors.rgb(255, 215, 0)
   expect drawing.color_at(vec2(65.0, 35.0)) == colors.rgb(0, 0, 0)
   expect drawing.color_at(vec2(50.0, 40.0)) is none
+}
+
+fn shape_text(shape: Shape) -> Text {
+  match shape.outline {
+    :circle(center, radius) => "circle {center.x},{center.y} {radius}"
+    :polygon(corners) => "polygon " + corners.map(corner => "{corner.x},{corner.y}").join(" ")
+  }
+}
+
+fn color_text(color: Color) -> Text {
+  "#" + [color.red(), color.green(), color.blue()].map(value => Int(value).hex(2)).join("")
+}
+
+fn painted_text(painted: Painted) -> Text {
+  "{shape_text(painted.shape)} {color_text(painted.color)}"
+}
+
+test "a drawing that's written out reads back, with each layer in order" (sketch: Sketch) {
+  scene = Sketch { ..sketch, opening: :disc(30, 20, 9) }.scene() else panic("the opening fits")
+  drawing = scene.drawing
+  var text = "opening {shape_text(drawing.opening)}\n"
+  for painted in drawing.foreground { text.add("front {painted_text(painted)}\n") }
+  text.add("canvas {drawing.canvas.width} {drawing.canvas.height} {color_text(drawing.ground)}\n")
+  for painted in drawing.backdrop { text.add("{painted_text(painted)}\n") }
+  expect parse(text) == drawing
 }
 
 test "tabs, CR LF and a byte-order mark make no difference" {
