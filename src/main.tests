@@ -41,6 +41,18 @@ test "measure prints where the copies converge, and the twist" with scenarios {
   })
 }
 
+// These are README.md's figures. Unlike the room's, no two of them are the same.
+test "measure prints the lobby's figures" with scenarios {
+  with_tool(() => {
+    write_file("lobby", model.lobby_text)
+    expect run_command("measure lobby").stdout.lines() == [
+      "The copies converge at 450,624.2879.",
+      "Each is 44.4444% of the size of the one before.",
+      "A spiral of 1 arm joins up with a twist of 7.3541 degrees, and winds inward clockwise.",
+    ]
+  })
+}
+
 test "an opening that doesn't shrink the scene is refused" with scenarios {
   with_tool(() => {
     write_file("wide", "canvas 80 60 white\nopening rect 0,20 80,50")

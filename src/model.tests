@@ -9,7 +9,7 @@ import ./shapes { Point, Shape, Spot }
 
 pub fn scene_of(text: Str) -> Scene { Scene(scene_file.parse(text)) }
 
-const lobby_text: Str = embed "../scenes/lobby.scene"
+pub const lobby_text: Str = embed "../scenes/lobby.scene"
 
 pub fn lobby() -> Scene { scene_of(lobby_text) }
 
