@@ -24,6 +24,7 @@
 - Where the opening and the canvas differ in shape, the copy sits so that the point of convergence
   is as far across and down the opening's box, in proportion, as it is across and down the canvas.
 - The point of convergence itself has the canvas's color, unless something is drawn over it.
+- For a spiral or a zoom, that point counts as on an edge if it's within a ten-millionth of a unit.
 - A polygon that crosses itself is filled by the even-odd rule. One whose corners are all in line is
   refused, and so is a rect with no width or height.
 - Shapes other than the opening may reach past the canvas, which crops them.

@@ -77,6 +77,24 @@ test "the center has to be in plain view" {
   expect beside.color_seen(vec2(45.0, 45.0)) == colors.rgb(255, 255, 255)
 }
 
+// The copies converge at a third of 100,100, which no float holds. Each line passes through it.
+test "a center that's exactly on a slanted edge is refused, whichever way it's rounded" {
+  line = each("100,0 0,50", "0,100 50,0", "0,25 100,50", "25,0 50,100", "0,40 100,20")
+  corner = each("0,0", "100,100", "0,99", "99,0")
+  scene =
+    scene_of("canvas 100 100 white\nopening rect 10,10 80,80\nfront polygon {line} {corner} red")
+  expect Endless(scene, 1) fails :by_foreground
+}
+
+test "a center that a front shape misses by a thousandth is accepted" {
+  scene = scene_of("""
+    canvas 1000 1000 white
+    opening rect 250,250 750,750
+    front polygon 499,500 1499,499 499,0 red
+    """)
+  expect Endless(scene, 1) succeeds
+}
+
 // A straight zoom only magnifies, by the same factor in each frame. A spiral's also turns.
 test "each frame is the first one, magnified and turned about the center" {
   arms = each(0, 1, -3)

@@ -9,6 +9,7 @@ test "a circle holds the points within its radius" {
   expect disc.bounds == Bounds { left: 5, top: 15, right: 15, bottom: 25 }
   expect disc.contains(vec2(10.0, 20.0))
   expect disc.contains(vec2(12.9, 23.9))
+  expect not disc.contains(vec2(13.0, 24.0))  // This is on the edge.
   expect not disc.contains(vec2(13.1, 24.1))
 }
 
