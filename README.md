@@ -75,6 +75,8 @@ away from the canvas's edges, and front shapes off that point. `measure` says wh
   the next, the zoom advances by an equal share of a copy, to within 2^-32 of one.
 - A run that's refused, or can't read its scene, writes no file. A picture is only saved under a
   name that the system has just said isn't the scene's file.
+- A picture's longer side is the size asked for. Its other side is in proportion, to the nearest
+  pixel, and is at least one.
 
 ## What's only tested
 

@@ -22,6 +22,10 @@ const light_of_channel: List<F64> = List.filled_by(256, n => colors.srgb_to_line
 pub fn Grid.new(canvas: Canvas, size: Pixels, samples: Samples) -> Grid {
   claim max(result.width, result.height) == size
 
+  // Each side is the nearest to its share of `size`, unless that would leave it no pixel.
+  claim is_nearest(result.width, size * canvas.width, max(canvas.width, canvas.height))
+  claim is_nearest(result.height, size * canvas.height, max(canvas.width, canvas.height))
+
   longer = max(canvas.width, canvas.height)
   width = max((size * canvas.width + longer / 2) / longer, 1)
   height = max((size * canvas.height + longer / 2) / longer, 1)
@@ -72,4 +76,8 @@ fn light(value: u8) -> F64 { light_of_channel[Int(value)] }
 
 fn channel(amount: F64) -> u8 {
   u8((colors.linear_to_srgb(amount) * 255.0).round().to_int_clamped(0, 255))
+}
+
+spec fn is_nearest(pixels: Int, over: Int, under: Int) -> Bool {
+  2 * (pixels * under - over).abs() <= under or (pixels == 1 and over < under)
 }

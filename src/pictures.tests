@@ -38,3 +38,27 @@ test "a pixel that an edge cuts gets its share of the light" {
   expect grid.pixel(0, 0, point => if point.x < 1.0 { white } else { black }) == [71; 3]
   expect grid.pixel(0, 0, point => if point.y < 1.0 { white } else { black }) == [71; 3]
 }
+
+test "the samples are spread evenly, one to each cell of the pixel" {
+  samples = each(1, 2, 3, 16)
+  grid = Grid(Canvas { width: samples, height: samples }, 1, samples)
+  var cells = Set<(Int, Int)>()
+  for across in 0..samples {
+    for down in 0..samples {
+      point = grid.sample_point(0, 0, across, down)
+      cell = (point.x.floor().to_int_clamped(), point.y.floor().to_int_clamped())
+      expect 0 <= cell.0 < samples and 0 <= cell.1 < samples
+      cells.add(cell)
+    }
+  }
+
+  expect cells.size == samples * samples
+}
+
+test "a pixel inside a shape has exactly its color" {
+  grid = Grid(Canvas { width: 1, height: 1 }, 1, each(1, 3, 16))
+  for n in 0..256 {
+    rgb = [u8(n), u8(255 - n), u8(n / 2)]
+    expect grid.pixel(0, 0, _ => colors.rgb(rgb[0], rgb[1], rgb[2])) == rgb
+  }
+}
