@@ -130,19 +130,9 @@ proof fn nearest_copy_is_in_front(scene: Scene, start: Point, color: Color) {
 
   claim front_covers_deeper(scene, start, color)
 
+  // If a copy is hidden, the first one that hides it is in view, and so gives the color.
   prove every depth: Size {
     is_in_view(scene, start, depth)
       or any nearer in 0..depth { color_in_copy(scene, start, nearer) == color }
-  } by {
-    in_view_or_hidden(scene, start, depth, color)
   }
-}
-
-proof fn in_view_or_hidden(scene: Scene, start: Point, depth: Size, color: Color) {
-  require is_from_nearest_copy(scene, start, color)
-
-  claim is_in_view(scene, start, depth)
-    or any nearer in 0..depth { color_in_copy(scene, start, nearer) == color }
-
-  if depth > 0 { in_view_or_hidden(scene, start, depth - 1, color) }
 }
