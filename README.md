@@ -56,35 +56,50 @@ away from the canvas's edges, and front shapes off that point. `measure` says wh
 
 ## What's proved
 
+Each of these is about the function that does the job, on the calls that return.
+
 - An opening whose outline isn't both narrower and shorter than the canvas is refused. Any other
   that lies within the canvas is accepted.
 - The box that's kept for a shape is the smallest one around its outline.
 - The copy covers the opening's box, is no larger than it needs to be, and converges on a point of
   the box. The floats that tracing uses for that point and for the scale are right to 14 digits.
-- At each point of a straight poster, the topmost front shape there is what shows, and outside the
-  opening the drawing is unchanged.
+- At each point of a straight poster, the outermost copy's topmost front shape there is what shows,
+  and outside the opening the drawing is unchanged.
 - At any depth, a straight poster shows the nearest copy that has something at that point. So a
   copy's front shapes cover all the deeper copies. This is proved if each copy is at most 95% of the
-  size of the one before, at every point but the one where they converge.
+  size of the one before, at every point but the one where they converge. A point's place in each
+  copy is worked out in floats, and the proof doesn't bound their rounding.
 - A spiral or a zoom is only made if the point of convergence is in the opening, with no front shape
-  over it. Every other point of it is moved to a place in the drawing, and from there the copies
+  over it. Each other point is moved to a place in the drawing, and from there inward the copies
   cover each other as in a straight poster, with the same limits.
 - In the spiral's whole-number coordinates, one turn crosses exactly as many copies as there are
   arms, and comes back to the same place in the drawing.
 - The frame after a loop's last has the same color as the first at every point. From one frame to
   the next, the zoom advances by an equal share of a copy, to within 2^-32 of one.
-- A run that's refused, or can't read its scene, writes no file. A picture is only saved under a
-  name that the system has just said isn't the scene's file.
 - A picture's longer side is the size asked for. Its other side is in proportion, to the nearest
   pixel, and is at least one.
+- If the scene is refused or can't be read, no file is written. A picture is only saved under a name
+  that the system has said isn't the scene's file.
 
 ## What's only tested
 
-- Reading a scene, and deciding which points a shape holds.
-- Tracing when the copies are over 95% of the size, where it leaps over those that are clear.
-- Converting to and from the spiral's coordinates. It's compared with painting the copies one over
-  another and taking a complex power, and the twist with that of Escher's *Print Gallery*.
-- That the larger copies around a spiral or a zoom have nothing at the place a point is moved to.
+- Reading a scene, and deciding which points a shape holds, including the even-odd rule. The proofs
+  about front shapes take that as given.
+- That tracing ends, and that it misses nothing when the copies are over 95% of the size, where it
+  leaps over those that are clear.
+- Moving a point of a spiral or a zoom to its place in the drawing, and that the larger copies have
+  nothing at that place. It's compared with painting the copies one over another and taking a
+  complex power, and the twist with that of Escher's *Print Gallery*.
+- That a scene whose point of convergence is in plain view is accepted for a spiral or a zoom.
+- That the commands pass their options on, and what `measure` prints. The tests read the files that
+  are written. They count a spiral's arms and their direction, follow a zoom inward, count the shades
+  that the samples give, and compare every pixel with painting the copies.
 - Making pixels from points, which frames are written, and that the looped frame's bytes are equal.
-- That a run that's killed or can't finish writing leaves the old picture or the whole new one, and
-  that a link to the scene is recognized as the scene.
+- That a wrong command line leaves the old picture, that a run that's killed or can't finish writing
+  leaves the old one or the whole new one, and that a link to the scene is recognized as the scene.
+
+## What's checked as it runs
+
+- The options and the scene's numbers are checked against their ranges as they're read.
+- The spiral's floats are checked as they become whole numbers. One that was out of range would stop
+  the program. The largest and smallest openings are tested not to.
