@@ -57,8 +57,17 @@ pub fn Drawing.color_at(self, point: Point) -> Color? {
 // The radius around the point within which the next copy shows through. It's 0 if it doesn't here.
 pub fn Drawing.clearance(self, point: Point) -> F64 {
   if @color_at(point) is not none { return 0.0 }
+  @edge_distance(point)
+}
+
+// How far the point is from the nearest edge of the opening or of a front shape. An answer that's
+// above `enough` may fall short of that.
+pub fn Drawing.edge_distance(self, point: Point, enough: F64 = F64.infinity()) -> F64 {
   var radius = @opening.edge_distance(point)
-  for painted in @foreground { radius = min(radius, painted.shape.edge_distance(point)) }
+  for painted in @foreground {
+    radius = min(radius, painted.shape.edge_distance(point, enough))
+  }
+
   radius
 }
 

@@ -90,6 +90,13 @@ fn Bounds.contains(self, point: Point) -> Bool {
   F64(@left) <= point.x < F64(@right) and F64(@top) <= point.y < F64(@bottom)
 }
 
+// How far the point is beyond the box, across or down, whichever is more. It's below 0 inside.
+fn Bounds.gap(self, point: Point) -> F64 {
+  across = max(F64(@left) - point.x, point.x - F64(@right))
+  down = max(F64(@top) - point.y, point.y - F64(@bottom))
+  max(across, down)
+}
+
 // The even-odd rule: a point is inside if an odd number of sides pass to its right.
 fn is_inside_polygon(corners: Corners, point: Point) -> Bool {
   var is_inside = false, previous = corners[corners.size - 1].point()
@@ -108,28 +115,31 @@ fn is_inside_polygon(corners: Corners, point: Point) -> Bool {
   is_inside
 }
 
-// How far the point is from the outline, whether it's inside or outside.
-pub fn Shape.edge_distance(self, point: Point) -> F64 {
+// How far the point is from the outline, whether it's inside or outside. If even the shape's box is
+// further than `enough`, this only measures to the box, which is much quicker.
+pub fn Shape.edge_distance(self, point: Point, enough: F64 = F64.infinity()) -> F64 {
+  gap = @bounds.gap(point)
+  if gap > enough { return gap }
   match @outline {
     :circle(center, radius) => ((point - center.point()).length() - F64(radius)).abs()
     :polygon(corners) => {
       var nearest = F64.infinity(), previous = corners[corners.size - 1]
       for corner in corners {
-        nearest = min(nearest, side_distance(previous, corner, point))
+        nearest = min(nearest, squared_side_distance(previous, corner, point))
         previous = corner
       }
 
-      nearest
+      nearest.sqrt()
     }
   }
 }
 
-fn side_distance(from: Spot, to: Spot, point: Point) -> F64 {
+fn squared_side_distance(from: Spot, to: Spot, point: Point) -> F64 {
   offset = point - from.point()
-  if from == to { return offset.length() }
+  if from == to { return offset.length_squared() }
   side = to.point() - from.point()
   along = (offset.dot(side) / side.length_squared()).clamp(0.0, 1.0)
-  (offset - side * along).length()
+  (offset - side * along).length_squared()
 }
 
 pub spec fn is_around(box: Bounds, outline: Outline) -> Bool {

@@ -115,3 +115,15 @@ test "the distance to an outline is to its nearest side, corner or arc" {
   expect disc.edge_distance(vec2(3.0, 4.0)) == 2.0
   expect disc.edge_distance(vec2(6.0, 8.0)) == 3.0
 }
+
+test "a distance is exact if it's within what's enough, and otherwise is never too long" (
+  corners: List<(Small, Small)>,
+  at: (Small, Small),
+) {
+  spots = corners.map(((x, y)) => Spot { x, y })
+  shape = each(polygon(spots), circle(Spot { x: 2, y: -1 }, 3)) else return
+  point = vec2(F64(at.0), F64(at.1)) * 2.0 + off_every_side
+  enough = each(0.0, 1.0, 5.0)
+  (quick, exact) = (shape.edge_distance(point, enough), shape.edge_distance(point))
+  expect quick == exact or enough < quick <= exact + 1e-12
+}

@@ -64,7 +64,10 @@ fn color_through_opening(scene: Scene, start: Point) -> Color {
 // opening that barely shrinks the scene would otherwise take millions of steps for each pixel.
 fn leap(scene: Scene, offset: Point) -> F64 {
   growth = scene.nesting.growth()
-  room = scene.drawing.clearance(scene.nesting.center() + offset)
+
+  // Measuring to every side of every shape would cost far more than the steps that it saves.
+  one_step = offset.length() * (growth - 1.0)
+  room = scene.drawing.edge_distance(scene.nesting.center() + offset, enough: one_step)
   steps = ((room / offset.length()).log1p() / growth.ln()).floor()
   growth.pow(max(steps, 1.0))
 }
