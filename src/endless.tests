@@ -139,3 +139,25 @@ test "nor does it if a front shape or the opening's edge almost touches the cent
 
   check_larger_copies_are_clear(Endless(scene_of("canvas 900 900 white\n{obstacle}"), each(0, 3)))
 }
+
+// This frame magnifies the circle some 300 times, and the copies converge a millionth from an edge.
+test "a circle stays round in a zoom through a pinhole by the canvas's edge" {
+  zoom = Endless(
+    scene_of("""
+      canvas 1000000 1000000 white
+      circle 1000,500000 800 red
+      opening rect 1,499999 2,500000
+      """),
+    0,
+  )
+  center = zoom.scene.nesting.center()
+  for degrees in 0..360 {
+    outward = vec2(F64(degrees).to_radians().cos(), F64(degrees).to_radians().sin())
+    seen = [799.0, 801.0].map(radius => {
+      drawn = vec2(1000.0, 500000.0) + outward * radius
+      zoom.color_seen(center + (drawn - center) * 1e6.pow(5.0 / 12.0), zoom_at(5, 12))
+    })
+
+    expect seen == [red, colors.rgb(255, 255, 255)]
+  }
+}
