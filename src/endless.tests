@@ -161,3 +161,46 @@ test "a circle stays round in a zoom through a pinhole by the canvas's edge" {
     expect seen == [red, colors.rgb(255, 255, 255)]
   }
 }
+
+// Where a frame shows this point of the drawing. It's the inverse of the model's complex power.
+fn shown_at(endless: Endless, zoom: F64, drawn: Point) -> Point {
+  center = endless.scene.nesting.center()
+  log_growth = endless.scene.nesting.growth().ln()
+  k = F64(endless.winding.arms) * log_growth / tau
+  z = (drawn - center) / endless.anchor
+  (log_size, angle) = (z.length().ln() + zoom * log_growth, z.x.atan2(-z.y))
+  turned = (angle + k * log_size) / (1.0 + k * k)
+  size = ((log_size - k * angle) / (1.0 + k * k)).exp() * endless.anchor
+  center + vec2(turned.sin(), -turned.cos()) * size
+}
+
+// Draws a dot of radius 1 to the right of a square opening, and looks on each side of its edge.
+fn check_dot_is_sharp(left: Int, side: Int, front: Str) {
+  x = left + side + each(2, 100, 1000, 30_000, 390_000)
+  scene = scene_of("""
+    canvas 1000000 1000000 white
+    opening rect {left},{500_000 - side / 2} {left + side},{500_000 + side / 2}
+    circle {x},500000 1 red
+    {front}
+    """)
+  endless = Endless(scene, each(0, 1, -2))
+  for i in 0..12 {
+    outward = vec2(F64(i).cos(), F64(i).sin())
+    is_red = [0.99, 1.01].map(radius => {
+      point = shown_at(endless, F64(i) / 12.0, vec2(F64(x), 500_000.0) + outward * radius)
+      endless.color_seen(point, zoom_at(i, 12)) == red
+    })
+
+    expect is_red == [true, false]
+  }
+}
+
+test "the finest detail is true to a hundredth of a unit, whatever the opening's size and place" {
+  check_dot_is_sharp(each(1, 100, 10_000, 400_000), each(2, 20, 2000, 200_000), "")
+}
+
+test "so it is when a front shape misses the center by two millionths" {
+  side = each(2, 20, 2000, 200_000)
+  near_miss = "front polygon 500000,499999 499999,1000000 0,500000 blue"
+  check_dot_is_sharp(500_000 - side / 2, side, near_miss)
+}
