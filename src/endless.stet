@@ -3,6 +3,7 @@
 import colors { Color }
 import math { tau }
 import vectors { vec2 }
+import ./nesting { Place }
 import ./scenes { Scene }
 import ./shapes { Point }
 import ./tracing { front_covers_deeper, is_from_nearest_copy, is_traced_copy_by_copy }
@@ -60,7 +61,7 @@ pub fn Endless.color_seen(self, point: Point, zoom: Zoom = 0) -> Color {
 }
 
 // A place where the straight poster has what's seen at this point. The center has none.
-fn Endless.untwist(self, point: Point, zoom: Zoom) -> Point? {
+fn Endless.untwist(self, point: Point, zoom: Zoom) -> Place? {
   claim (result is none) == (point - @scene.nesting.center() == vec2(0.0, 0.0))
 
   offset = point - @scene.nesting.center()
@@ -78,10 +79,10 @@ fn Endless.polar(self, offset: Point) -> Polar {
 
 // Chooses the ring just outside the clear radius. Every larger copy is clear there, so the drawing
 // can be traced as if it were the outermost.
-fn Endless.place_of(self, source: Source) -> Point {
+fn Endless.place_of(self, source: Source) -> Place {
   radius = @clear_radius * (F64(source.reach) / F64(whole) * @winding.log_growth).exp()
   angle = F64(source.angle) / F64(whole) * tau
-  @scene.nesting.center() + vec2(angle.sin(), -angle.cos()) * radius
+  @scene.nesting.place_from_center(vec2(angle.sin(), -angle.cos()) * radius)
 }
 
 // The frame after the loop's last has the same color as its first, at every point.

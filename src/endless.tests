@@ -116,7 +116,7 @@ fn check_larger_copies_are_clear(endless: Endless) {
   for i, point in model.probes(endless.scene) {
     place = endless.untwist(point, zoom_at(i % 7, 7)) else panic("no probe is at the center")
     for level in 1..6 {
-      in_larger = center + (place - center) * endless.scene.nesting.scale.float().powi(level)
+      in_larger = center + place.offset * endless.scene.nesting.scale.float().powi(level)
       expect endless.scene.drawing.color_at(in_larger) is none
     }
   }

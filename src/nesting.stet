@@ -12,6 +12,10 @@ pub type Nesting { pub readonly scale: Ratio, center_x: Ratio, center_y: Ratio }
   claim 0 <= @center_x.over <= max_coordinate * max_coordinate
   claim 0 <= @center_y.over <= max_coordinate * max_coordinate
 
+// A point of the drawing, and its offset from the center. Tracing magnifies the offset, and with it
+// any rounding, so it's kept apart from the point, which has far fewer digits near the center.
+pub type Place { pub readonly point: Point, pub readonly offset: Point }
+
 pub table Misfit | message: Str {
   too_large      | "the opening doesn't shrink the scene: make it narrower and shorter than the canvas"
   off_canvas     | "the opening has to lie within the canvas"
@@ -75,6 +79,18 @@ pub fn Nesting.center(self) -> Point {
   claim is_rounded(result.y, @center_y.over, @center_y.under)
 
   vec2(@center_x.float(), @center_y.float())
+}
+
+pub fn Nesting.place_at(self, point: Point) -> Place {
+  claim identical(result.point, point) and identical(result.offset, point - @center())
+
+  Place { point, offset: point - @center() }
+}
+
+pub fn Nesting.place_from_center(self, offset: Point) -> Place {
+  claim identical(result.point, @center() + offset) and identical(result.offset, offset)
+
+  Place { point: @center() + offset, offset }
 }
 
 // How many times larger each copy is than the next.

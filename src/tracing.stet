@@ -1,5 +1,7 @@
 // Follows a point back through the copies, to the color that it has in the drawing.
 import colors { Color }
+import vectors { vec2 }
+import ./nesting { Place }
 import ./scenes { Scene, is_on_top }
 import ./shapes { Point }
 
@@ -7,15 +9,17 @@ import ./shapes { Point }
 const leap_below = 1.05
 
 // The color at `start`, when the drawing is the outermost copy.
-pub fn color_seen(scene: Scene, start: Point) -> Color {
+pub fn color_seen(scene: Scene, start: Place) -> Color {
   claim every at in 0..scene.drawing.foreground.size {
-    if is_on_top(scene.drawing.foreground, at, start) {
+    if is_on_top(scene.drawing.foreground, at, start.point) {
       result == scene.drawing.foreground[at].color
     }
   }
 
   // Only the opening is changed.
-  claim if not scene.drawing.opening.contains(start) { scene.drawing.color_at(start) == result }
+  claim if not scene.drawing.opening.contains(start.point) {
+    scene.drawing.color_at(start.point) == result
+  }
 
   // Each copy covers the deeper ones, wherever it has a wall or a front shape.
   claim if is_traced_copy_by_copy(scene, start) { is_from_nearest_copy(scene, start, result) }
@@ -23,15 +27,15 @@ pub fn color_seen(scene: Scene, start: Point) -> Color {
     if is_traced_copy_by_copy(scene, start) { nearest_copy_is_in_front(scene, start, result) }
   }
 
-  color = scene.drawing.color_at(start) else return color_through_opening(scene, start)
+  color = scene.drawing.color_at(start.point) else return color_through_opening(scene, start)
   proof only_one_is_nearest(scene, start, 0, color)
   color
 }
 
 // The next copy shows at this point what the drawing has further from the center. So each step
 // moves outward, and the walk ends no later than when it leaves the opening.
-fn color_through_opening(scene: Scene, start: Point) -> Color {
-  proved require scene.drawing.color_at(start) is none
+fn color_through_opening(scene: Scene, start: Place) -> Color {
+  proved require scene.drawing.color_at(start.point) is none
 
   claim if is_traced_copy_by_copy(scene, start) { is_from_nearest_copy(scene, start, result) }
 
@@ -40,10 +44,9 @@ fn color_through_opening(scene: Scene, start: Point) -> Color {
   prove if is_traced_copy_by_copy(scene, start) { growth >= leap_below }
 
   // The center itself is in the opening of every copy, so none of them gives it a color.
-  if start == center { return scene.drawing.ground }
+  if start.offset == vec2(0.0, 0.0) { return scene.drawing.ground }
 
-  // The offset is kept apart from the center, whose rounding could swallow a small step.
-  var offset = start - center
+  var offset = start.offset
   spec var depth = 0
   loop {
     invariant depth >= 0
@@ -74,13 +77,13 @@ fn leap(scene: Scene, offset: Point) -> F64 {
 
 // The claims about deeper copies leave out the center, which is the same point in all of them, and
 // the scenes that shrink so little that the walk leaps.
-pub spec fn is_traced_copy_by_copy(scene: Scene, start: Point) -> Bool {
-  start != scene.nesting.center()
+pub spec fn is_traced_copy_by_copy(scene: Scene, start: Place) -> Bool {
+  start.offset != vec2(0.0, 0.0)
     and 100 * scene.nesting.scale.over <= 95 * scene.nesting.scale.under
 }
 
 // Whether this is the color of the nearest copy that has one at `start`.
-pub spec fn is_from_nearest_copy(scene: Scene, start: Point, color: Color) -> Bool {
+pub spec fn is_from_nearest_copy(scene: Scene, start: Place, color: Color) -> Bool {
   every depth: Size {
     if is_in_view(scene, start, depth) and color_in_copy(scene, start, depth) is some(drawn) {
       color == drawn
@@ -89,10 +92,10 @@ pub spec fn is_from_nearest_copy(scene: Scene, start: Point, color: Color) -> Bo
 }
 
 // Where any copy has a front shape, the color is that shape's, or else it's from a nearer copy.
-pub spec fn front_covers_deeper(scene: Scene, start: Point, color: Color) -> Bool {
+pub spec fn front_covers_deeper(scene: Scene, start: Place, color: Color) -> Bool {
   every depth: Size {
     every at, front in scene.drawing.foreground {
-      if is_on_top(scene.drawing.foreground, at, place_in_copy(scene, start, depth)) {
+      if is_on_top(scene.drawing.foreground, at, point_in_copy(scene, start, depth)) {
         if is_in_view(scene, start, depth) {
           color == front.color
         } else {
@@ -104,31 +107,35 @@ pub spec fn front_covers_deeper(scene: Scene, start: Point, color: Color) -> Boo
 }
 
 // Whether every nearer copy lets this one show through at `start`. The drawing itself is copy 0.
-spec fn is_in_view(scene: Scene, start: Point, depth: Int) -> Bool {
+spec fn is_in_view(scene: Scene, start: Place, depth: Int) -> Bool {
   every nearer in 0..depth { color_in_copy(scene, start, nearer) is none }
 }
 
-spec fn color_in_copy(scene: Scene, start: Point, depth: Int) -> Color? {
-  scene.drawing.color_at(place_in_copy(scene, start, depth))
+spec fn color_in_copy(scene: Scene, start: Place, depth: Int) -> Color? {
+  scene.drawing.color_at(point_in_copy(scene, start, depth))
 }
 
 // The point of the drawing that this copy has at `start`.
-spec fn place_in_copy(scene: Scene, start: Point, depth: Int) -> Point {
-  if depth == 0 { start } else { scene.nesting.center() + offset_in_copy(scene, start, depth) }
+spec fn point_in_copy(scene: Scene, start: Place, depth: Int) -> Point {
+  if depth == 0 {
+    start.point
+  } else {
+    scene.nesting.center() + offset_in_copy(scene, start, depth)
+  }
 }
 
-spec fn offset_in_copy(scene: Scene, start: Point, depth: Int) -> Point {
-  if depth <= 0 { return start - scene.nesting.center() }
+spec fn offset_in_copy(scene: Scene, start: Place, depth: Int) -> Point {
+  if depth <= 0 { return start.offset }
   offset_in_copy(scene, start, depth - 1) * scene.nesting.growth()
 }
 
-proof fn only_one_is_nearest(scene: Scene, start: Point, depth: Int, color: Color) {
+proof fn only_one_is_nearest(scene: Scene, start: Place, depth: Int, color: Color) {
   require depth >= 0, is_in_view(scene, start, depth), color_in_copy(scene, start, depth) == color
 
   claim is_from_nearest_copy(scene, start, color)
 }
 
-proof fn nearest_copy_is_in_front(scene: Scene, start: Point, color: Color) {
+proof fn nearest_copy_is_in_front(scene: Scene, start: Place, color: Color) {
   require is_from_nearest_copy(scene, start, color)
 
   claim front_covers_deeper(scene, start, color)

@@ -1,4 +1,3 @@
-import vectors { vec2 }
 import ./model { Figure, Sketch, scene_of }
 
 const white = colors.rgb(255, 255, 255)
@@ -14,25 +13,27 @@ const room = """
   front rect 54,0 58,80 blue
   """
 
+fn seen_at(scene: Scene, point: Point) -> Color { color_seen(scene, scene.nesting.place_at(point)) }
+
 test "the drawing comes back in each copy, at half the size" {
   shrink = 0.5.powi(each(0..40))
-  seen = [-35.0, -25.0].map(x => color_seen(scene_of(room), vec2(40.0 + x * shrink, 40.0)))
+  seen = [-35.0, -25.0].map(x => seen_at(scene_of(room), vec2(40.0 + x * shrink, 40.0)))
   expect seen == [red, white]
 }
 
 test "each copy's post covers the wall of the copy behind it" {
   shrink = 0.5.powi(each(0..40))
-  seen = [13.0, 16.0, 19.0].map(x => color_seen(scene_of(room), vec2(40.0 + x * shrink, 40.0)))
+  seen = [13.0, 16.0, 19.0].map(x => seen_at(scene_of(room), vec2(40.0 + x * shrink, 40.0)))
   expect seen == [red, blue, red]
 }
 
 test "the point where the copies converge has the ground's color" {
-  expect color_seen(scene_of(room), vec2(40.0, 40.0)) == white
+  expect seen_at(scene_of(room), vec2(40.0, 40.0)) == white
 }
 
 fn check_against_painting(scene: Scene) {
   for point in model.probes(scene) {
-    expect model.paint(scene, point, 0, model.depth(scene)) == color_seen(scene, point)
+    expect model.paint(scene, point, 0, model.depth(scene)) == seen_at(scene, point)
   }
 }
 
@@ -55,6 +56,6 @@ test "a million copies deep, a wire in the foreground is still found" {
     opening circle 500000,500000 499999
     front rect 600000,0 600002,1000000 blue
     """)
-  expect color_seen(scene, vec2(500000.001, 500000.0)) == blue
-  expect color_seen(scene, vec2(499999.999, 500000.0)) == white
+  expect seen_at(scene, vec2(500000.001, 500000.0)) == blue
+  expect seen_at(scene, vec2(499999.999, 500000.0)) == white
 }
