@@ -53,6 +53,15 @@ for names in 'room -o soft' 'soft -o room' 'room -o hard'; do
   done
 done
 
+# Nor is it written through standard output, if the shell has opened it for that.
+for redirection in '1<> room' '>> room' '>> hard'; do
+  for command in 'poster room -o - --size 8' 'zoom soft -o - --size 8' 'measure room'; do
+    expect_exit 1 sh -c "\"\$PROGRAM\" $command $redirection"
+    expect_text err 'would overwrite the scene'
+    cmp room kept
+  done
+done
+
 # Output that's lost is reported.
 if [ -w /dev/full ]; then
   expect_exit 3 sh -c '"$PROGRAM" measure room > /dev/full'
