@@ -41,12 +41,20 @@ Poster is cli.Cli { out as "-o --out" }
 Zoom is cli.Cli { out as "-o --out" }
 Measure is cli.Cli
 
-// A picture is all that's ever written, and only to a file that was found not to be the scene.
-claim never uses files except [io.read_text, io.is_same_file, io.save_or_print]
+const standard_output: Path = "/dev/stdout"
+
+// All that's made from a scene goes out by one call, and only to what was found not to be its file.
+claim never uses files except [io.read_text, io.stat, io.is_same_file, io.save_or_print]
+claim never uses Stdout except [io.save_or_print, cli.read, cli.report]
 
 claim before io.save_or_print(out, _) {
-  if out is some(path) {
-    any io.read_text(scene_path, _) returned _ { io.is_same_file(scene_path, path) returned false }
+  any io.read_text(scene_path, _) returned _ {
+    if out is some(path) {
+      io.is_same_file(scene_path, path) returned false
+    } else {
+      io.is_same_file(scene_path, standard_output) returned false
+        or is_regular_file(scene_path) returned false
+    }
   }
 }
 
@@ -67,6 +75,8 @@ fn make_endless(file: cli.File, scene: Scene, arms: Arms) -> Endless {
     fail Failure.refused("{file.text()}: {report.only_straight(blocked)}")
   }
 }
+
+fn is_regular_file(path: Path) -> Bool { io.stat(path)?.kind is some(:file) }
 
 // A file is replaced only once all of it has been drawn.
 fn save(scene_path: Path, out: Path?, draw: fn(fn([u8]) fails io.Error) fails io.Error) {
