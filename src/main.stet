@@ -76,15 +76,18 @@ fn make_endless(file: cli.File, scene: Scene, arms: Arms) -> Endless {
   }
 }
 
+// A scene may be typed at the terminal that output goes to, which does it no harm.
+fn is_scene(out: Path?, scene_path: Path) -> Bool {
+  if out is some(path) { return io.is_same_file(scene_path, path) }
+  is_regular_file(scene_path) and io.is_same_file(scene_path, standard_output)
+}
+
 fn is_regular_file(path: Path) -> Bool { io.stat(path)?.kind is some(:file) }
 
 // A file is replaced only once all of it has been drawn.
 fn save(scene_path: Path, out: Path?, draw: fn(fn([u8]) fails io.Error) fails io.Error) {
   {
-    if out is some(path) and io.is_same_file(scene_path, path) {
-      fail Failure.refused("the picture would overwrite the scene")
-    }
-
+    if is_scene(out, scene_path) { fail Failure.refused("the output would overwrite the scene") }
     io.save_or_print(out, draw)
   } catch io.Error(e) {
     fail Failure.write_failed("{e}")
@@ -119,7 +122,7 @@ fn zoom(file: cli.File, options: Zoom) {
 
 fn measure(file: cli.File, options: Measure) {
   text = report.measurements(read_scene(file), options.arms)
-  io.with_stdout(add => add(text)) catch e { fail Failure.write_failed("{e}") }
+  save(file.path(), none, add => add(text))
 }
 
 fn run(command: Command) {

@@ -125,8 +125,8 @@ test "a refused run leaves the old picture, and the scene is never overwritten" 
     expect run_command("poster room -o out --size 0").exit_code == 2
     expect read_file("out") == "old"
 
-    expect run_command("poster room -o ./room") == refusal("the picture would overwrite the scene")
-    expect run_command("zoom room -o room") == refusal("the picture would overwrite the scene")
+    expect run_command("poster room -o ./room") == refusal("the output would overwrite the scene")
+    expect run_command("zoom room -o room") == refusal("the output would overwrite the scene")
     expect read_file("room") == room
   })
 }
