@@ -6,7 +6,11 @@
   opening crops it.
 - **What if the point where the copies converge can't be seen?** It may be behind a foreground
   object, or on or past the opening's edge. A straight poster is still drawn. A spiral or a zoom
-  is refused, since it would have to pass through that point.
+  is refused, since it would have to pass through that point. That includes every doorway that
+  reaches the bottom of the canvas. The alternative is to move such a copy, and crop it unevenly.
+- **Should an opening that holds nothing be refused?** A polygon that doubles back over all its own
+  sides, as when its corners are pasted twice, is accepted. Its straight poster has no copies, and
+  there's no warning. Only a polygon whose corners are all in line is refused.
 - **Is a zoom's first frame the straight poster?** Not always. A loop can only close if the scene
   is also inside a larger copy of itself, so a zoom, like a spiral, shows whatever part of that
   copy's doorway and foreground is in view. The straight poster has the drawing as its outermost
@@ -35,3 +39,6 @@
   twist's cosine.
 - A zoom moves into the opening. A spiral's zoom also turns, and starts from that spiral's poster.
 - The shorter side of a picture is rounded to the nearest pixel, and is at least one.
+- The picture is PPM, whatever its file's name ends with.
+- A run that's interrupted leaves a hidden, unfinished file beside the picture, until that picture is
+  next saved.

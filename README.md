@@ -26,11 +26,13 @@ The last of those prints:
 | `--only N` | Draws just that frame, from 0 up to the one after the last | |
 
 A zoom is one file with a PPM image for each frame, one after another, as Netpbm's format allows.
-The exit code is 1 if the scene is refused, 2 for a wrong command line or a file that can't be read,
-and 3 if the picture can't be written.
+The exit code is 1 if the scene is refused or would be overwritten, 2 for a wrong command line or a
+file that can't be read, and 3 if the picture can't be written.
 
 The time grows with the pixels, the samples and the shapes. On four cores, the lobby takes about a
-second as a poster, 13 seconds as a zoom, and 50 seconds as a spiral 9,000 pixels tall.
+second as a poster, 13 seconds as a zoom, and 50 seconds as a spiral 9,000 pixels tall. An
+opening that's nearly as large as the canvas has many more copies. With thousands of corners in it
+or in front of it, a poster can take minutes.
 
 ## Writing a scene
 
@@ -79,14 +81,17 @@ Each of these is about the function that does the job, on the calls that return.
 - A picture's longer side is the size asked for. Its other side is in proportion, to the nearest
   pixel, and is at least one.
 - If the scene is refused or can't be read, no file is written. A picture is only saved under a name
-  that the system has said isn't the scene's file.
+  that the system has said isn't the scene's file. The same is asked of standard output before a
+  picture or a measurement is printed. But a shell's `>` empties a file before `hotel` starts.
 
 ## What's only tested
 
 - Reading a scene, and deciding which points a shape holds, including the even-odd rule. The proofs
   about front shapes take that as given.
 - That tracing ends, and that it misses nothing when the copies are over 95% of the size, where it
-  leaps over those that are clear.
+  leaps over those that are clear. Its time there is compared with that at 95%.
+- That rounding doesn't show. On the largest canvas, a dot in a spiral or a zoom is in its place to a
+  hundredth of a unit.
 - Moving a point of a spiral or a zoom to its place in the drawing, and that the larger copies have
   nothing at that place. It's compared with painting the copies one over another and taking a
   complex power, and the twist with that of Escher's *Print Gallery*.
