@@ -16,7 +16,7 @@ pub type Endless {
   clear_radius: F64,  // A whole number of copies from the anchor, with nothing drawn inside it.
 }
   // The center is in the opening, with no front shape over it.
-  claim @scene.drawing.color_at(@scene.nesting.center()) is none
+  claim @scene.drawing.color_at(@scene.nesting.center) is none
 
 // Whatever covered the center would be infinitely large further out, and would hide everything.
 pub table Blocked | message: Str {
@@ -28,9 +28,11 @@ pub table Blocked | message: Str {
 const least_clearance = 1e-7
 
 pub fn Endless.new(take scene: Scene, arms: Arms) -> Endless {
-  claim if succeeds { result.scene == old scene and result.winding.arms == arms }
+  claim if succeeds {
+    identical(result.scene, old scene) and result.winding.arms == arms
+  }
 
-  center = scene.nesting.center()
+  center = scene.nesting.center
   opening = scene.drawing.opening
   if not opening.contains(center) or opening.edge_distance(center) < least_clearance {
     fail Blocked.by_edge
@@ -41,7 +43,7 @@ pub fn Endless.new(take scene: Scene, arms: Arms) -> Endless {
 
   // This is about halfway from the opening to the canvas's edge, where the main subject stands.
   canvas = scene.drawing.canvas
-  anchor = (F64(canvas.width * canvas.height) * scene.nesting.scale.float()).sqrt() / 2.0
+  anchor = (F64(canvas.width * canvas.height) * scene.nesting.scale.size()).sqrt() / 2.0
   log_growth = scene.nesting.growth().ln()
   copies_inward = ((anchor / clearance).ln() / log_growth).ceil()
   clear_radius = anchor * (-copies_inward * log_growth).exp()
@@ -62,9 +64,9 @@ pub fn Endless.color_seen(self, point: Point, zoom: Zoom = 0) -> Color {
 
 // A place where the straight poster has what's seen at this point. The center has none.
 fn Endless.untwist(self, point: Point, zoom: Zoom) -> Place? {
-  claim (result is none) == (point - @scene.nesting.center() == vec2(0.0, 0.0))
+  claim (result is none) == (point - @scene.nesting.center == vec2(0.0, 0.0))
 
-  offset = point - @scene.nesting.center()
+  offset = point - @scene.nesting.center
   if offset == vec2(0.0, 0.0) { return none }
   @place_of(@winding.source(@polar(offset), zoom))
 }

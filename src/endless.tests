@@ -57,7 +57,7 @@ test "a walk around the center crosses the door's frame once for each arm" {
 
 test "the lobby's spiral is the same on both sides of the line where its angles start again" {
   spiral = Endless(model.lobby(), each(-3..4))
-  center = model.lobby().nesting.center()
+  center = model.lobby().nesting.center
   for down in 1..570 {
     expect spiral.color_seen(center + vec2(-1e-7, F64(down)))
       == spiral.color_seen(center + vec2(1e-7, F64(down)))
@@ -99,7 +99,7 @@ test "a center that a front shape misses by a thousandth is accepted" {
 test "each frame is the first one, magnified and turned about the center" {
   arms = each(0, 1, -3)
   endless = Endless(model.lobby(), arms)
-  center = model.lobby().nesting.center()
+  center = model.lobby().nesting.center
   frame = each(0..=6)
   k = F64(arms) * 2.25.ln() / tau
   log_factor = 2.25.ln() * F64(frame) / 6.0 / (1.0 + k * k)
@@ -112,11 +112,11 @@ test "each frame is the first one, magnified and turned about the center" {
 
 // The proof that front shapes cover deeper copies starts from the drawing, so it relies on this.
 fn check_larger_copies_are_clear(endless: Endless) {
-  center = endless.scene.nesting.center()
+  center = endless.scene.nesting.center
   for i, point in model.probes(endless.scene) {
     place = endless.untwist(point, zoom_at(i % 7, 7)) else panic("no probe is at the center")
     for level in 1..6 {
-      in_larger = center + place.offset * endless.scene.nesting.scale.float().powi(level)
+      in_larger = center + place.offset * endless.scene.nesting.scale.size().powi(level)
       expect endless.scene.drawing.color_at(in_larger) is none
     }
   }
@@ -150,7 +150,7 @@ test "a circle stays round in a zoom through a pinhole by the canvas's edge" {
       """),
     0,
   )
-  center = zoom.scene.nesting.center()
+  center = zoom.scene.nesting.center
   for degrees in 0..360 {
     outward = vec2(F64(degrees).to_radians().cos(), F64(degrees).to_radians().sin())
     seen = [799.0, 801.0].map(radius => {
@@ -164,7 +164,7 @@ test "a circle stays round in a zoom through a pinhole by the canvas's edge" {
 
 // Where a frame shows this point of the drawing. It's the inverse of the model's complex power.
 fn shown_at(endless: Endless, zoom: F64, drawn: Point) -> Point {
-  center = endless.scene.nesting.center()
+  center = endless.scene.nesting.center
   log_growth = endless.scene.nesting.growth().ln()
   k = F64(endless.winding.arms) * log_growth / tau
   z = (drawn - center) / endless.anchor

@@ -70,10 +70,10 @@ pub fn probes(scene: Scene) -> List<Point> {
 // Paints copies from the deepest outward, as a person would: each one's backdrop everywhere but in
 // its opening, and then its foreground. Copy 0 is the drawing, and copy -1 is the one around it.
 pub fn paint(scene: Scene, point: Point, outermost: Int, deepest: Int) -> Color? {
-  center = scene.nesting.center()
+  center = scene.nesting.center
   var color: Color? = none
   for level in reverse outermost..deepest + 1 {
-    local = center + (point - center) / scene.nesting.scale.float().powi(level)
+    local = center + (point - center) / scene.nesting.scale.size().powi(level)
     if not scene.drawing.opening.contains(local) {
       color = scene.drawing.ground
       for painted in scene.drawing.backdrop {
@@ -91,14 +91,14 @@ pub fn paint(scene: Scene, point: Point, outermost: Int, deepest: Int) -> Color?
 
 // Enough copies to shrink the scene 100,000 times, which is smaller than any probe's distance.
 pub fn depth(scene: Scene) -> Int {
-  (0.00001.ln() / scene.nesting.scale.float().ln()).ceil().to_int() else panic("it shrinks")
+  (0.00001.ln() / scene.nesting.scale.size().ln()).ceil().to_int() else panic("it shrinks")
 }
 
 // Where the straight picture has what a spiral shows at this point. This is the spiral as it's
 // usually written: the offset from the center, as a complex number, to the power 1 - ik.
 fn untwist(scene: Scene, arms: Int, point: Point) -> Point {
-  center = scene.nesting.center()
-  k = F64(arms) * -scene.nesting.scale.float().ln() / tau
+  center = scene.nesting.center
+  k = F64(arms) * -scene.nesting.scale.size().ln() / tau
   z = (point - center) / anchor(scene)
   (log_size, angle) = (z.length().ln(), z.x.atan2(-z.y))
   turned = angle - k * log_size
@@ -108,14 +108,14 @@ fn untwist(scene: Scene, arms: Int, point: Point) -> Point {
 // How far above the center a spiral leaves the drawing in place, as NOTES.md gives it.
 fn anchor(scene: Scene) -> F64 {
   half_side = (F64(scene.drawing.canvas.width) * F64(scene.drawing.canvas.height)).sqrt() / 2.0
-  copy_half_side = half_side * scene.nesting.scale.float()
+  copy_half_side = half_side * scene.nesting.scale.size()
   (half_side * copy_half_side).sqrt()
 }
 
 // What a frame shows at this point, when the zoom has gone this share of a copy into the opening.
 // A spiral's poster is its frame at 0.
 pub fn paint_frame(scene: Scene, arms: Int, zoom: F64, point: Point) -> Color? {
-  center = scene.nesting.center()
-  zoomed = center + (untwist(scene, arms, point) - center) * scene.nesting.scale.float().pow(zoom)
+  center = scene.nesting.center
+  zoomed = center + (untwist(scene, arms, point) - center) * scene.nesting.scale.size().pow(zoom)
   paint(scene, zoomed, -3 * depth(scene), 3 * depth(scene))
 }

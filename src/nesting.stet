@@ -1,16 +1,32 @@
 // Fits a copy of the canvas into the opening, in exact arithmetic.
 import vectors { vec2 }
-import ./shapes { Bounds, Edge, Length, Point, max_coordinate }
+import ./shapes { Bounds, Coordinate, Edge, Length, Point }
 
 pub data Canvas { width: Length, height: Length }
 
 pub data Ratio { over: Int, under: Length }
 
-// Each copy is the one before it, shrunk by `scale` toward the center.
-pub type Nesting { pub readonly scale: Ratio, center_x: Ratio, center_y: Ratio }
-  claim 0 < @scale.over < @scale.under
-  claim 0 <= @center_x.over <= max_coordinate * max_coordinate
-  claim 0 <= @center_y.over <= max_coordinate * max_coordinate
+// A level line that's `under` long runs `across` to the right and `down` in the next copy. Every
+// other line is shrunk and turned as much, so no scale can stretch or mirror a copy.
+pub data Scale { across: Coordinate, down: Coordinate, under: Length }
+
+// Each copy is the one before it, shrunk and turned by `scale` about the center.
+pub type Nesting {
+  pub readonly scale: Scale,
+  center_x: Ratio,
+  center_y: Ratio,
+
+  // Tracing needs these floats for every sample, so they're only worked out once.
+  pub readonly center: Point,  // The point where the copies converge.
+  undo: Point,                 // The inverse of `scale`, as a complex number.
+}
+  // Each copy is smaller than the one before.
+  claim 0 < @scale.length_squared() < @scale.under * @scale.under
+
+  claim is_rounded(@center.x, @center_x.over, @center_x.under)
+  claim is_rounded(@center.y, @center_y.over, @center_y.under)
+  claim is_rounded(@undo.x, @scale.under * @scale.across, @scale.length_squared())
+  claim is_rounded(@undo.y, @scale.under * -@scale.down, @scale.length_squared())
 
 // A point of the drawing, and its offset from the center. Tracing magnifies the offset, and with it
 // any rounding, so it's kept apart from the point, which has far fewer digits near the center.
@@ -26,6 +42,7 @@ pub table Misfit | message: Str {
 pub fn fit(canvas: Canvas, opening: Bounds) -> Nesting {
   claim (fails Misfit.too_large) == not shrinks(canvas, opening)
   claim succeeds == is_usable(canvas, opening)
+  claim if succeeds { result.scale.across > 0 and result.scale.down == 0 }
   claim if succeeds {
     is_between(result.center_x, opening.left, opening.right)
       and is_between(result.center_y, opening.top, opening.bottom)
@@ -38,8 +55,8 @@ pub fn fit(canvas: Canvas, opening: Bounds) -> Nesting {
 
   // No smaller copy would do, since this one is just as wide as the opening, or just as tall.
   claim if succeeds {
-    result.scale.over * canvas.width == (opening.right - opening.left) * result.scale.under
-      or result.scale.over * canvas.height == (opening.bottom - opening.top) * result.scale.under
+    result.scale.across * canvas.width == (opening.right - opening.left) * result.scale.under
+      or result.scale.across * canvas.height == (opening.bottom - opening.top) * result.scale.under
   }
 
   width = opening.right - opening.left
@@ -50,18 +67,26 @@ pub fn fit(canvas: Canvas, opening: Bounds) -> Nesting {
   if opening.top < 0 or opening.bottom > canvas.height { fail Misfit.off_canvas }
 
   scale = if width * canvas.height >= height * canvas.width {
-    Ratio { over: width, under: canvas.width }
+    Scale { across: width, down: 0, under: canvas.width }
   } else {
-    Ratio { over: height, under: canvas.height }
+    Scale { across: height, down: 0, under: canvas.height }
   }
 
   proof large_enough_covers(scale, canvas.width, opening.left, opening.right)
   proof large_enough_covers(scale, canvas.height, opening.top, opening.bottom)
-  Nesting {
+  about(
     scale,
     center_x: fixed_point(canvas.width, opening.left, opening.right),
     center_y: fixed_point(canvas.height, opening.top, opening.bottom),
-  }
+  )
+}
+
+fn about(scale: Scale, center_x: Ratio, center_y: Ratio) -> Nesting {
+  proved require 0 < scale.length_squared() < scale.under * scale.under
+
+  undo = vec2(F64(scale.under * scale.across), F64(scale.under * -scale.down))
+    / F64(scale.length_squared())
+  Nesting { scale, center_x, center_y, center: vec2(center_x.float(), center_y.float()), undo }
 }
 
 // The position that's as far through start..end, in proportion, as it is through 0..length.
@@ -71,33 +96,37 @@ fn fixed_point(length: Length, start: Int, end: Int) -> Ratio {
   Ratio { over: start * length, under: length - (end - start) }
 }
 
-pub fn Ratio.float(self) -> F64 { F64(@over) / F64(@under) }
+fn Ratio.float(self) -> F64 { F64(@over) / F64(@under) }
 
-// The point where the copies converge.
-pub fn Nesting.center(self) -> Point {
-  claim is_rounded(result.x, @center_x.over, @center_x.under)
-  claim is_rounded(result.y, @center_y.over, @center_y.under)
+fn Scale.length_squared(self) -> Int { @across * @across + @down * @down }
 
-  vec2(@center_x.float(), @center_y.float())
-}
+// Each copy's size, as a fraction of the one before.
+pub fn Scale.size(self) -> F64 { F64(@length_squared()).sqrt() / F64(@under) }
 
 pub fn Nesting.place_at(self, point: Point) -> Place {
-  claim identical(result.point, point) and identical(result.offset, point - @center())
+  claim identical(result.point, point) and identical(result.offset, point - @center)
 
-  Place { point, offset: point - @center() }
+  Place { point, offset: point - @center }
 }
 
 pub fn Nesting.place_from_center(self, offset: Point) -> Place {
-  claim identical(result.point, @center() + offset) and identical(result.offset, offset)
+  claim identical(result.point, @center + offset) and identical(result.offset, offset)
 
-  Place { point: @center() + offset, offset }
+  Place { point: @center + offset, offset }
 }
 
 // How many times larger each copy is than the next.
 pub fn Nesting.growth(self) -> F64 {
-  claim is_rounded(result, @scale.under, @scale.over)
+  claim if @scale.down == 0 { is_rounded(result, @scale.under, @scale.across.abs()) }
 
-  F64(@scale.under) / F64(@scale.over)
+  F64(@scale.under) / F64(@scale.length_squared()).sqrt()
+}
+
+// Given an offset from the center, returns the offset in the drawing of what the next copy has
+// there.
+pub fn Nesting.enlarge(self, offset: Point) -> Point {
+  if @scale.down == 0 { return offset * @undo.x }  // This is the same, but quicker.
+  vec2(offset.x * @undo.x - offset.y * @undo.y, offset.x * @undo.y + offset.y * @undo.x)
 }
 
 // Whether the float is this fraction, to 14 digits.
@@ -120,21 +149,21 @@ spec fn is_between(position: Ratio, start: Int, end: Int) -> Bool {
 }
 
 // Whether 0..length still covers start..end once it has been shrunk toward the center.
-spec fn covers(scale: Ratio, center: Ratio, length: Int, start: Int, end: Int) -> Bool {
+spec fn covers(scale: Scale, center: Ratio, length: Int, start: Int, end: Int) -> Bool {
   under = scale.under * center.under
   shrunk(scale, center, 0) <= start * under and end * under <= shrunk(scale, center, length)
 }
 
 // center + scale * (position - center), multiplied by both denominators.
-spec fn shrunk(scale: Ratio, center: Ratio, position: Int) -> Int {
-  center.over * scale.under + scale.over * (position * center.under - center.over)
+spec fn shrunk(scale: Scale, center: Ratio, position: Int) -> Int {
+  center.over * scale.under + scale.across * (position * center.under - center.over)
 }
 
 // Shrinking toward the fixed point takes 0..length exactly onto start..end. Shrinking less covers
 // it.
-proof fn large_enough_covers(scale: Ratio, length: Length, start: Edge, end: Edge) {
+proof fn large_enough_covers(scale: Scale, length: Length, start: Edge, end: Edge) {
   require 0 <= start < end <= length and end - start < length
-  require scale.over * length >= (end - start) * scale.under
+  require scale.across * length >= (end - start) * scale.under
 
   claim covers(scale, fixed_point(length, start, end), length, start, end)
 }

@@ -4,8 +4,8 @@ import ./scenes { Scene }
 import ./winding { Arms }
 
 pub fn measurements(scene: Scene, arms: Arms) -> Text {
-  center = scene.nesting.center()
-  scale = scene.nesting.scale.float()
+  center = scene.nesting.center
+  scale = scene.nesting.scale.size()
   "The copies converge at {number(center.x)},{number(center.y)}.\n"
     + "Each is {number(scale * 100.0)}% of the size of the one before.\n"
     + "{twist(scene, arms)}\n"

@@ -30,7 +30,7 @@ pub fn Scene.new(take drawing: Drawing) -> Scene {
   claim succeeds == nesting.is_usable(old drawing.canvas, old drawing.opening.bounds)
   claim if succeeds {
     result.drawing == old drawing
-      and result.nesting == nesting.fit(old drawing.canvas, old drawing.opening.bounds)
+      and identical(result.nesting, nesting.fit(old drawing.canvas, old drawing.opening.bounds))
   }
 
   Scene { nesting: nesting.fit(drawing.canvas, drawing.opening.bounds), drawing }

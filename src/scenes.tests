@@ -45,7 +45,7 @@ test "the foreground covers the opening and what's around it" {
 }
 
 test "a drawing is only a scene if its opening shrinks it" {
-  expect Scene(porthole(49)).nesting.scale.float() == 0.98
+  expect Scene(porthole(49)).nesting.scale.size() == 0.98
   expect Scene(porthole(50)) fails :too_large
 }
 

@@ -5,9 +5,6 @@ import ./nesting { Place }
 import ./scenes { Scene, is_on_top }
 import ./shapes { Point }
 
-// Above this growth, there are too few copies for leaping over them to be worth its cost.
-const leap_below = 1.05
-
 // The color at `start`, when the drawing is the outermost copy.
 pub fn color_seen(scene: Scene, start: Place) -> Color {
   claim every at in 0..scene.drawing.foreground.size {
@@ -39,9 +36,8 @@ fn color_through_opening(scene: Scene, start: Place) -> Color {
 
   claim if is_traced_copy_by_copy(scene, start) { is_from_nearest_copy(scene, start, result) }
 
-  center = scene.nesting.center()
-  growth = scene.nesting.growth()
-  prove if is_traced_copy_by_copy(scene, start) { growth >= leap_below }
+  center = scene.nesting.center
+  is_leaping = leaps(scene)
 
   // The center itself is in the opening of every copy, so none of them gives it a color.
   if start.offset == vec2(0.0, 0.0) { return scene.drawing.ground }
@@ -50,17 +46,22 @@ fn color_through_opening(scene: Scene, start: Place) -> Color {
   spec var depth = 0
   loop {
     invariant depth >= 0
-    invariant if growth >= leap_below {
+    invariant if not is_leaping {
       identical(offset, offset_in_copy(scene, start, depth)) and is_in_view(scene, start, depth + 1)
     }
 
-    offset = offset * if growth < leap_below { leap(scene, offset) } else { growth }
+    offset = if is_leaping { offset * leap(scene, offset) } else { scene.nesting.enlarge(offset) }
     spec depth += 1
     if scene.drawing.color_at(center + offset) is some(color) {
-      proof if growth >= leap_below { only_one_is_nearest(scene, start, depth, color) }
+      proof if not is_leaping { only_one_is_nearest(scene, start, depth, color) }
       return color
     }
   }
+}
+
+// From a growth of 1.05 up, there are too few copies for leaping over them to be worth its cost.
+fn leaps(scene: Scene) -> Bool {
+  100 * scene.nesting.scale.under < 105 * scene.nesting.scale.across
 }
 
 // The growth of as many steps as fit in the clear space around the point, or else of one. An
@@ -70,7 +71,7 @@ fn leap(scene: Scene, offset: Point) -> F64 {
 
   // Measuring to every side of every shape would cost far more than the steps that it saves.
   one_step = offset.length() * (growth - 1.0)
-  room = scene.drawing.edge_distance(scene.nesting.center() + offset, enough: one_step)
+  room = scene.drawing.edge_distance(scene.nesting.center + offset, enough: one_step)
   steps = ((room / offset.length()).log1p() / growth.ln()).floor()
   growth.pow(max(steps, 1.0))
 }
@@ -79,7 +80,7 @@ fn leap(scene: Scene, offset: Point) -> F64 {
 // the scenes that shrink so little that the walk leaps.
 pub spec fn is_traced_copy_by_copy(scene: Scene, start: Place) -> Bool {
   start.offset != vec2(0.0, 0.0)
-    and 100 * scene.nesting.scale.over <= 95 * scene.nesting.scale.under
+    and 100 * scene.nesting.scale.across <= 95 * scene.nesting.scale.under
 }
 
 // Whether this is the color of the nearest copy that has one at `start`.
@@ -117,16 +118,12 @@ spec fn color_in_copy(scene: Scene, start: Place, depth: Int) -> Color? {
 
 // The point of the drawing that this copy has at `start`.
 spec fn point_in_copy(scene: Scene, start: Place, depth: Int) -> Point {
-  if depth == 0 {
-    start.point
-  } else {
-    scene.nesting.center() + offset_in_copy(scene, start, depth)
-  }
+  if depth == 0 { start.point } else { scene.nesting.center + offset_in_copy(scene, start, depth) }
 }
 
 spec fn offset_in_copy(scene: Scene, start: Place, depth: Int) -> Point {
   if depth <= 0 { return start.offset }
-  offset_in_copy(scene, start, depth - 1) * scene.nesting.growth()
+  scene.nesting.enlarge(offset_in_copy(scene, start, depth - 1))
 }
 
 proof fn only_one_is_nearest(scene: Scene, start: Place, depth: Int, color: Color) {

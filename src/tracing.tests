@@ -46,7 +46,7 @@ test "tracing the lobby agrees with painting it" { check_against_painting(model.
 test "leaping over clear copies misses nothing that painting shows" (sketch: Sketch) {
   opening = each(Figure.block((1, 1), (59, 39)), Figure.triangle([(1, 1), (59, 5), (25, 39)]))
   scene = Sketch { ..sketch, opening }.scene() else panic("the opening shrinks the scene")
-  expect scene.nesting.growth() < leap_below
+  expect leaps(scene)
   check_against_painting(scene)
 }
 
