@@ -1,10 +1,18 @@
-// Fits a copy of the canvas into the opening, in exact arithmetic.
+// Fits a copy of the canvas into the opening, or places it as the designer asks, in exact
+// arithmetic.
 import vectors { vec2 }
-import ./shapes { Bounds, Coordinate, Edge, Length, Point }
+import ./shapes { Bounds, Coordinate, Edge, Length, Point, Spot }
 
 pub data Canvas { width: Length, height: Length }
 
-pub data Ratio { over: Int, under: Length }
+// Where the canvas's top corners land in the first copy.
+pub data Placement { top_left: Spot, top_right: Spot }
+
+// The largest that a placed copy may be.
+const max_percent = 99
+
+type Ratio { over: Int, under: Int }
+  claim @under > 0
 
 // A level line that's `under` long runs `across` to the right and `down` in the next copy. Every
 // other line is shrunk and turned as much, so no scale can stretch or mirror a copy.
@@ -36,6 +44,7 @@ pub table Misfit | message: Str {
   too_large      | "the opening doesn't shrink the scene: make it narrower and shorter than the canvas"
   off_canvas     | "the opening has to lie within the canvas"
   empty          | "the opening has no area"
+  bad_copy_size  | "the copy has to shrink the scene: its two points must differ, and be at most 99% of the canvas's width apart"
 }
 
 // Finds the smallest copy that covers the box around the opening.
@@ -59,13 +68,9 @@ pub fn fit(canvas: Canvas, opening: Bounds) -> Nesting {
       or result.scale.across * canvas.height == (opening.bottom - opening.top) * result.scale.under
   }
 
+  check_opening(canvas, opening)
   width = opening.right - opening.left
   height = opening.bottom - opening.top
-  if width >= canvas.width or height >= canvas.height { fail Misfit.too_large }
-  if width <= 0 or height <= 0 { fail Misfit.empty }
-  if opening.left < 0 or opening.right > canvas.width { fail Misfit.off_canvas }
-  if opening.top < 0 or opening.bottom > canvas.height { fail Misfit.off_canvas }
-
   scale = if width * canvas.height >= height * canvas.width {
     Scale { across: width, down: 0, under: canvas.width }
   } else {
@@ -81,11 +86,53 @@ pub fn fit(canvas: Canvas, opening: Bounds) -> Nesting {
   )
 }
 
+// Puts the copy's top corners where the designer asked, whatever the opening's shape.
+pub fn place(canvas: Canvas, opening: Bounds, placement: Placement) -> Nesting {
+  claim (fails Misfit.bad_copy_size) == not has_usable_size(canvas, placement)
+  claim (fails Misfit.too_large)
+    == (has_usable_size(canvas, placement) and not shrinks(canvas, opening))
+
+  claim succeeds == (has_usable_size(canvas, placement) and is_usable(canvas, opening))
+  claim if succeeds {
+    lands(result, 0, placement.top_left) and lands(result, canvas.width, placement.top_right)
+  }
+
+  start = placement.top_left
+  across = placement.top_right.x - start.x
+  down = placement.top_right.y - start.y
+  if not (0 < 100 * 100 * (across * across + down * down) <= (max_percent * canvas.width).pow(2)) {
+    fail Misfit.bad_copy_size
+  }
+
+  check_opening(canvas, opening)
+
+  // As complex numbers, the point that doesn't move is start / (1 - scale).
+  rest = canvas.width - across
+  under = rest * rest + down * down
+  about(
+    Scale { across, down, under: canvas.width },
+    center_x: Ratio { over: canvas.width * (start.x * rest - start.y * down), under },
+    center_y: Ratio { over: canvas.width * (start.y * rest + start.x * down), under },
+  )
+}
+
+fn check_opening(canvas: Canvas, opening: Bounds) {
+  width = opening.right - opening.left
+  height = opening.bottom - opening.top
+  if width >= canvas.width or height >= canvas.height { fail Misfit.too_large }
+  if width <= 0 or height <= 0 { fail Misfit.empty }
+  if opening.left < 0 or opening.right > canvas.width { fail Misfit.off_canvas }
+  if opening.top < 0 or opening.bottom > canvas.height { fail Misfit.off_canvas }
+}
+
 fn about(scale: Scale, center_x: Ratio, center_y: Ratio) -> Nesting {
   proved require 0 < scale.length_squared() < scale.under * scale.under
 
-  undo = vec2(F64(scale.under * scale.across), F64(scale.under * -scale.down))
-    / F64(scale.length_squared())
+  undo = vec2(
+    Ratio { over: scale.under * scale.across, under: scale.length_squared() }.float(),
+    Ratio { over: scale.under * -scale.down, under: scale.length_squared() }.float(),
+  )
+
   Nesting { scale, center_x, center_y, center: vec2(center_x.float(), center_y.float()), undo }
 }
 
@@ -96,12 +143,22 @@ fn fixed_point(length: Length, start: Int, end: Int) -> Ratio {
   Ratio { over: start * length, under: length - (end - start) }
 }
 
-fn Ratio.float(self) -> F64 { F64(@over) / F64(@under) }
+// A placed center's numerator can have more digits than a float. In lowest terms, a center such as
+// 250.5 still comes out exactly.
+fn Ratio.float(self) -> F64 {
+  claim is_rounded(result, @over, @under)
+
+  common = @over.gcd(@under)
+  F64(@over / common) / F64(@under / common)
+}
 
 fn Scale.length_squared(self) -> Int { @across * @across + @down * @down }
 
 // Each copy's size, as a fraction of the one before.
 pub fn Scale.size(self) -> F64 { F64(@length_squared()).sqrt() / F64(@under) }
+
+// How far each copy is turned clockwise from the one before, in radians: above -pi, and up to pi.
+pub fn Scale.tilt(self) -> F64 { F64(@down).atan2(F64(@across)) }
 
 pub fn Nesting.place_at(self, point: Point) -> Place {
   claim identical(result.point, point) and identical(result.offset, point - @center)
@@ -142,6 +199,25 @@ pub spec fn is_usable(canvas: Canvas, opening: Bounds) -> Bool {
   shrinks(canvas, opening)
     and 0 <= opening.left < opening.right <= canvas.width
     and 0 <= opening.top < opening.bottom <= canvas.height
+}
+
+// Whether the points differ, and are at most 99% of the canvas's width apart.
+pub spec fn has_usable_size(canvas: Canvas, placement: Placement) -> Bool {
+  x = placement.top_left.x - placement.top_right.x
+  y = placement.top_left.y - placement.top_right.y
+  placement.top_left != placement.top_right
+    and 10_000 * (x * x + y * y) <= 9801 * canvas.width * canvas.width
+}
+
+// Whether shrinking and turning about the center takes the point x,0 exactly to this spot. That's
+// center + scale * (point - center), as complex numbers, multiplied by both denominators.
+spec fn lands(nesting: Nesting, x: Int, spot: Spot) -> Bool {
+  (scale, center_x, center_y) = (nesting.scale, nesting.center_x, nesting.center_y)
+  (right, below) = (x * center_x.under - center_x.over, -center_y.over)
+  under = scale.under * center_x.under
+  center_x.under == center_y.under
+    and center_x.over * scale.under + scale.across * right - scale.down * below == spot.x * under
+    and center_y.over * scale.under + scale.across * below + scale.down * right == spot.y * under
 }
 
 spec fn is_between(position: Ratio, start: Int, end: Int) -> Bool {
