@@ -2,7 +2,7 @@
 import colors { Color }
 import math { tau }
 import vectors { vec2 }
-import ./nesting { Canvas }
+import ./nesting { Canvas, Placement }
 import ./scene_file
 import ./scenes { Drawing, Painted, Scene }
 import ./shapes { Point, Shape, Spot }
@@ -57,6 +57,57 @@ pub fn Sketch.scene(self) -> Scene? {
   Scene(drawing) catch _ { return none }
 }
 
+pub type Shift = Int where -60 <= it <= 60
+
+// A copy's top edge, and a point near which the copies converge.
+pub data Placing { edge: (Shift, Shift), pivot: (Shift, Shift) }
+
+// The scene with its copy placed, or none if the program refuses that size. The pivot is counted
+// from the middle of the opening, in steps of `unit`.
+pub fn placed(scene: Scene, placing: Placing, unit: F64) -> Scene? {
+  box = scene.drawing.opening.bounds
+  middle = vec2(F64(box.left + box.right), F64(box.top + box.bottom)) / 2.0
+  pivot = middle + spot_of(placing.pivot).point() * unit
+  start = pivot - pivot.rotate(spot_of(placing.edge).point()) / F64(scene.drawing.canvas.width)
+  (x, y) = (start.x.round().to_int_clamped(), start.y.round().to_int_clamped())
+  placement = Placement {
+    top_left: Spot { x, y },
+    top_right: Spot { x: x + placing.edge.0, y: y + placing.edge.1 },
+  }
+
+  Scene(Drawing { ..scene.drawing, placement }) catch :bad_copy_size { return none }
+}
+
+fn spot_of(at: (Shift, Shift)) -> Spot { Spot { x: at.0, y: at.1 } }
+
+// The first copy's top edge, as a share of the canvas's width.
+fn top_edge(scene: Scene) -> Point {
+  placement = scene.drawing.placement else return vec2(scene.nesting.scale.size(), 0.0)
+  (placement.top_right.point() - placement.top_left.point()) / F64(scene.drawing.canvas.width)
+}
+
+// The point that the placing doesn't move. Placing any other point again and again leads to it.
+fn center_of(scene: Scene) -> Point {
+  placement = scene.drawing.placement else return scene.nesting.center
+  edge = top_edge(scene)
+  var point = vec2(0.0, 0.0)
+  for _ in 0..4 * depth(scene) {
+    point = placement.top_left.point() + edge * point.x + vec2(-edge.y, edge.x) * point.y
+  }
+
+  point
+}
+
+fn size_of(scene: Scene) -> F64 { top_edge(scene).length() }
+
+fn tilt_of(scene: Scene) -> F64 { top_edge(scene).y.atan2(top_edge(scene).x) }
+
+// Shrinks and turns an offset from the center, as going this many copies deeper does.
+pub fn deeper(scene: Scene, offset: Point, copies: F64) -> Point {
+  angle = tilt_of(scene) * copies
+  offset.rotate(vec2(angle.cos(), angle.sin())) * size_of(scene).pow(copies)
+}
+
 // Points spread over the canvas, at fractions that no copy of an edge passes through.
 pub fn probes(scene: Scene) -> List<Point> {
   canvas = scene.drawing.canvas
@@ -70,10 +121,10 @@ pub fn probes(scene: Scene) -> List<Point> {
 // Paints copies from the deepest outward, as a person would: each one's backdrop everywhere but in
 // its opening, and then its foreground. Copy 0 is the drawing, and copy -1 is the one around it.
 pub fn paint(scene: Scene, point: Point, outermost: Int, deepest: Int) -> Color? {
-  center = scene.nesting.center
+  center = center_of(scene)
   var color: Color? = none
   for level in reverse outermost..deepest + 1 {
-    local = center + (point - center) / scene.nesting.scale.size().powi(level)
+    local = center + deeper(scene, point - center, F64(-level))
     if not scene.drawing.opening.contains(local) {
       color = scene.drawing.ground
       for painted in scene.drawing.backdrop {
@@ -91,7 +142,7 @@ pub fn paint(scene: Scene, point: Point, outermost: Int, deepest: Int) -> Color?
 
 // Enough copies to shrink the scene 100,000 times, which is smaller than any probe's distance.
 pub fn depth(scene: Scene) -> Int {
-  (0.00001.ln() / scene.nesting.scale.size().ln()).ceil().to_int() else panic("it shrinks")
+  (0.00001.ln() / size_of(scene).ln()).ceil().to_int() else panic("it shrinks")
 }
 
 // Where the straight picture has what a spiral shows at this point. This is the spiral as it's

@@ -93,9 +93,7 @@ pub fn place(canvas: Canvas, opening: Bounds, placement: Placement) -> Nesting {
     == (has_usable_size(canvas, placement) and not shrinks(canvas, opening))
 
   claim succeeds == (has_usable_size(canvas, placement) and is_usable(canvas, opening))
-  claim if succeeds {
-    lands(result, 0, placement.top_left) and lands(result, canvas.width, placement.top_right)
-  }
+  claim if succeeds { is_placed(result, canvas, placement) }
 
   start = placement.top_left
   across = placement.top_right.x - start.x
@@ -207,6 +205,11 @@ pub spec fn has_usable_size(canvas: Canvas, placement: Placement) -> Bool {
   y = placement.top_left.y - placement.top_right.y
   placement.top_left != placement.top_right
     and 10_000 * (x * x + y * y) <= 9801 * canvas.width * canvas.width
+}
+
+// Whether the first copy has the canvas's top corners at just these points.
+pub spec fn is_placed(nesting: Nesting, canvas: Canvas, placement: Placement) -> Bool {
+  lands(nesting, 0, placement.top_left) and lands(nesting, canvas.width, placement.top_right)
 }
 
 // Whether shrinking and turning about the center takes the point x,0 exactly to this spot. That's

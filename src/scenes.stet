@@ -1,6 +1,6 @@
 // A drawing with an opening in it, and what one copy of it shows at each point.
 import colors { Color }
-import ./nesting { Canvas, Misfit, Nesting }
+import ./nesting { Canvas, Misfit, Nesting, Placement }
 import ./shapes { Bounds, Outline, Point, Shape }
 
 pub data Painted { shape: Shape, color: Color }
@@ -13,6 +13,7 @@ pub data Drawing {
   backdrop: List<Painted>,
   opening: Shape,
   foreground: List<Painted>,
+  placement: Placement? = none,  // Without one, the copy is fitted to the opening.
 }
 
 // A drawing whose opening shrinks it.
@@ -22,18 +23,34 @@ pub type Scene { pub readonly drawing: Drawing, pub readonly nesting: Nesting }
 
 pub fn Scene.new(take drawing: Drawing) -> Scene {
   // These are about the outline that was drawn, and don't rely on its box.
-  claim (fails Misfit.too_large) == not is_smaller(old drawing.opening.outline, old drawing.canvas)
+  claim (fails Misfit.too_large)
+    == (is_copy_usable(old drawing)
+      and not is_smaller(old drawing.opening.outline, old drawing.canvas))
   claim succeeds
-    == (is_smaller(old drawing.opening.outline, old drawing.canvas)
+    == (is_copy_usable(old drawing)
+      and is_smaller(old drawing.opening.outline, old drawing.canvas)
       and lies_within(old drawing.opening.outline, old drawing.canvas))
 
-  claim succeeds == nesting.is_usable(old drawing.canvas, old drawing.opening.bounds)
+  claim (fails Misfit.bad_copy_size) == not is_copy_usable(old drawing)
+  claim succeeds
+    == (is_copy_usable(old drawing)
+      and nesting.is_usable(old drawing.canvas, old drawing.opening.bounds))
   claim if succeeds {
     result.drawing == old drawing
-      and identical(result.nesting, nesting.fit(old drawing.canvas, old drawing.opening.bounds))
+      and if old drawing.placement is some(placement) {
+        nesting.is_placed(result.nesting, old drawing.canvas, placement)
+      } else {
+        identical(result.nesting, nesting.fit(old drawing.canvas, old drawing.opening.bounds))
+      }
   }
 
-  Scene { nesting: nesting.fit(drawing.canvas, drawing.opening.bounds), drawing }
+  copies = if drawing.placement is some(placement) {
+    nesting.place(drawing.canvas, drawing.opening.bounds, placement)
+  } else {
+    nesting.fit(drawing.canvas, drawing.opening.bounds)
+  }
+
+  Scene { nesting: copies, drawing }
 }
 
 // Returns none where the next copy shows through.
@@ -84,6 +101,14 @@ pub spec fn is_on_top(layer: [Painted], at: Int, point: Point) -> Bool {
 
 spec fn is_bare(layer: [Painted], point: Point) -> Bool {
   every painted in layer { not painted.shape.contains(point) }
+}
+
+spec fn is_copy_usable(drawing: Drawing) -> Bool {
+  if drawing.placement is some(placement) {
+    nesting.has_usable_size(drawing.canvas, placement)
+  } else {
+    true
+  }
 }
 
 // Whether the outline is both narrower and shorter than the canvas.

@@ -59,9 +59,12 @@ fn color_through_opening(scene: Scene, start: Place) -> Color {
   }
 }
 
-// From a growth of 1.05 up, there are too few copies for leaping over them to be worth its cost.
+// From a growth of 1.05 up, there are too few copies for leaping over them to be worth its cost. A
+// leap goes in a straight line, so it doesn't suit a placed copy, which may be tilted. At 99% or
+// less, those have few enough copies to step through.
 fn leaps(scene: Scene) -> Bool {
   100 * scene.nesting.scale.under < 105 * scene.nesting.scale.across
+    and scene.drawing.placement is none
 }
 
 // The growth of as many steps as fit in the clear space around the point, or else of one. An
@@ -77,10 +80,11 @@ fn leap(scene: Scene, offset: Point) -> F64 {
 }
 
 // The claims about deeper copies leave out the center, which is the same point in all of them, and
-// the scenes that shrink so little that the walk leaps.
+// the fitted copies that shrink so little that the walk leaps.
 pub spec fn is_traced_copy_by_copy(scene: Scene, start: Place) -> Bool {
   start.offset != vec2(0.0, 0.0)
-    and 100 * scene.nesting.scale.across <= 95 * scene.nesting.scale.under
+    and (scene.drawing.placement is not none
+      or 100 * scene.nesting.scale.across <= 95 * scene.nesting.scale.under)
 }
 
 // Whether this is the color of the nearest copy that has one at `start`.

@@ -1,4 +1,7 @@
-import ./model { Figure, Sketch, scene_of }
+import ./model { Figure, Placing, Sketch, scene_of }
+import ./nesting { Placement }
+import ./scenes { Drawing }
+import ./shapes { Spot }
 
 const white = colors.rgb(255, 255, 255)
 const red = colors.rgb(255, 0, 0)
@@ -41,6 +44,15 @@ test "tracing agrees with painting the copies one over another" (sketch: Sketch)
   check_against_painting(sketch.scene() else return)
 }
 
+test "so it does however the copy is placed, and wherever the copies converge" (
+  sketch: Sketch,
+  placing: Placing,
+) {
+  opening = each(sketch.opening, Figure.block((2, 3), (55, 40)))
+  scene = Sketch { ..sketch, opening }.scene() else return
+  check_against_painting(model.placed(scene, placing, each(0.2, 2.0)) else return)
+}
+
 test "tracing the lobby agrees with painting it" { check_against_painting(model.lobby()) }
 
 test "leaping over clear copies misses nothing that painting shows" (sketch: Sketch) {
@@ -58,4 +70,20 @@ test "a million copies deep, a wire in the foreground is still found" {
     """)
   expect seen_at(scene, vec2(500000.001, 500000.0)) == blue
   expect seen_at(scene, vec2(499999.999, 500000.0)) == white
+}
+
+// The copy's canvas only reaches from 30,30 to 50,50, in an opening that's twice as large.
+test "past the copy's canvas are the shapes drawn past its edges, on the canvas's color" {
+  scene = Scene(Drawing {
+    ..scene_of("""
+      canvas 80 80 white
+      rect -99,70 199,199 red
+      opening rect 20,20 60,60
+      front circle -20,40 9 blue
+      """).drawing,
+    placement: Placement { top_left: Spot { x: 30, y: 30 }, top_right: Spot { x: 50, y: 30 } },
+  })
+
+  seen = [vec2(40.0, 59.0), vec2(25.0, 40.0), vec2(55.0, 40.0)].map(point => seen_at(scene, point))
+  expect seen == [red, blue, white]
 }
