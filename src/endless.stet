@@ -14,6 +14,7 @@ pub type Endless {
   pub readonly winding: Winding,
   anchor: F64,        // Straight above the center at this distance, the spiral matches the drawing.
   clear_radius: F64,  // A whole number of copies from the anchor, with nothing drawn inside it.
+  clear_angle: F64,   // How far those copies are turned in all, in turns.
 }
   // The center is in the opening, with no front shape over it.
   claim @scene.drawing.color_at(@scene.nesting.center) is none
@@ -47,7 +48,9 @@ pub fn Endless.new(take scene: Scene, arms: Arms) -> Endless {
   log_growth = scene.nesting.growth().ln()
   copies_inward = ((anchor / clearance).ln() / log_growth).ceil()
   clear_radius = anchor * (-copies_inward * log_growth).exp()
-  Endless { scene, winding: Winding { arms, log_growth }, anchor, clear_radius }
+  tilt = scene.nesting.scale.tilt() / tau
+  clear_angle = (copies_inward * tilt).floor_mod(1.0)
+  Endless { scene, winding: Winding { arms, log_growth, tilt }, anchor, clear_radius, clear_angle }
 }
 
 pub fn Endless.color_seen(self, point: Point, zoom: Zoom = 0) -> Color {
@@ -82,8 +85,9 @@ fn Endless.polar(self, offset: Point) -> Polar {
 // Chooses the ring just outside the clear radius. Every larger copy is clear there, so the drawing
 // can be traced as if it were the outermost.
 fn Endless.place_of(self, source: Source) -> Place {
-  radius = @clear_radius * (F64(source.reach) / F64(whole) * @winding.log_growth).exp()
-  angle = F64(source.angle) / F64(whole) * tau
+  copies_out = F64(source.reach) / F64(whole)
+  radius = @clear_radius * (copies_out * @winding.log_growth).exp()
+  angle = (F64(source.angle) / F64(whole) + (@clear_angle - copies_out * @winding.tilt)) * tau
   @scene.nesting.place_from_center(vec2(angle.sin(), -angle.cos()) * radius)
 }
 

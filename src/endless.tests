@@ -1,4 +1,4 @@
-import ./model { Sketch, scene_of }
+import ./model { Placing, Sketch, scene_of }
 
 type FewArms = Int where -5 <= it <= 5
 
@@ -116,7 +116,7 @@ fn check_larger_copies_are_clear(endless: Endless) {
   for i, point in model.probes(endless.scene) {
     place = endless.untwist(point, zoom_at(i % 7, 7)) else panic("no probe is at the center")
     for level in 1..6 {
-      in_larger = center + place.offset * endless.scene.nesting.scale.size().powi(level)
+      in_larger = center + model.deeper(endless.scene, place.offset, F64(level))
       expect endless.scene.drawing.color_at(in_larger) is none
     }
   }
@@ -203,4 +203,92 @@ test "so it is when a front shape misses the center by two millionths" {
   side = each(2, 20, 2000, 200_000)
   near_miss = "front polygon 500000,499999 499999,1000000 0,500000 blue"
   check_dot_is_sharp(500_000 - side / 2, side, near_miss)
+}
+
+// The scene with its copy's top edge along `edge`, converging near the middle of its opening.
+fn tilted(scene: Scene, edge: (Int, Int)) -> Scene {
+  model.placed(scene, Placing { edge, pivot: (0, 0) }, 1.0) else panic("the copy shrinks")
+}
+
+// No two sides of this are alike, and the front shape reaches over the opening.
+const study = """
+  canvas 60 40 white
+  rect -20,31 90,70 red
+  circle 9,8 11 gold
+  polygon 50,2 66,20 47,25 teal
+  opening polygon 17,9 44,6 46,30 15,33
+  front polygon 36,45 38,3 43,44 navy
+  """
+
+// These are tilted by 0, 17, -31, 90, -112 and 180 degrees.
+fn each_tilted_study() -> Scene {
+  tilted(scene_of(study), each((25, 0), (33, 10), (50, -30), (0, 20), (-8, -20), (-30, 0)))
+}
+
+test "a placed copy's frames agree with painting, and its larger copies are clear" (
+  sketch: Sketch,
+  placing: Placing,
+  arms: FewArms,
+) {
+  opening = each(sketch.opening, model.Figure.disc(30, 20, 15))
+  upright = Sketch { ..sketch, opening }.scene() else return
+  scene = model.placed(upright, placing, 0.1) else return
+  endless = Endless(scene, arms) catch _ { return }
+  check_against_painting(scene, arms, endless)
+  check_larger_copies_are_clear(endless)
+}
+
+test "so do the study's, at each tilt" {
+  (scene, arms) = (each_tilted_study(), each(-3..=1))
+  check_against_painting(scene, arms, Endless(scene, arms))
+}
+
+test "at any tilt, a spiral is the same on both sides of the line where its angles start again" {
+  spiral = Endless(each_tilted_study(), each(-3..=1))
+  for down in 1..300 {
+    below = spiral.scene.nesting.center + vec2(0.0, F64(down) / 10.0 + 0.013)
+    expect spiral.color_seen(below - vec2(1e-8, 0.0)) == spiral.color_seen(below + vec2(1e-8, 0.0))
+  }
+}
+
+test "at any tilt, a walk around the center crosses the frame once for each arm" {
+  target = scene_of("canvas 100 100 white\ncircle 50,50 30 red\nopening circle 50,50 25")
+  (edge, arms) = each(((40, 30), 9), ((40, 30), -12), ((0, -50), -3), ((-50, 0), 1), ((-50, 0), -7))
+  spiral = Endless(tilted(target, edge), arms)
+  is_red = List.filled_by(721, i => {
+    angle = F64(i) / 720.0 * tau
+    spiral.color_seen(vec2(50.0 + 33.0 * angle.cos(), 50.0 + 33.0 * angle.sin())) == red
+  })
+
+  expect List.filled_by(720, i => is_red[i + 1] and not is_red[i]).count(x => x) == arms.abs()
+}
+
+test "at any tilt, a spiral keeps its anchor, and turns a small square there by the twist" {
+  spiral = Endless(each_tilted_study(), each(-3..=1))
+  anchor = spiral.scene.nesting.center
+    - vec2(0.0, (2400.0 * spiral.scene.nesting.scale.size()).sqrt() / 2.0)
+  twist = spiral.winding.twist()
+  shrink = twist.cos() / (1.0 - F64(spiral.winding.arms) * spiral.winding.tilt)
+  for side in [vec2(0.0, 0.0), vec2(0.001, 0.0), vec2(0.0, 0.001)] {
+    shown = anchor + side.rotate(vec2(twist.cos(), twist.sin())) * shrink
+    expect is_same_place(spiral, shown, 0, anchor + side - spiral.scene.nesting.center, 1e-6)
+  }
+}
+
+// Whether a frame's point is traced from this offset, or from the same place in another copy.
+fn is_same_place(endless: Endless, shown: Point, zoom: Zoom, offset: Point, error: F64) -> Bool {
+  place = endless.untwist(shown, zoom) else panic("it isn't the center")
+  copies = ((place.offset.length() / offset.length()).ln() / endless.winding.log_growth).round()
+  (model.deeper(endless.scene, place.offset, copies) - offset).length() < error
+}
+
+// The last step is from the loop's last frame back to its first.
+test "each step of a loop undoes an equal share of the size and the tilt, with no jump" {
+  endless = Endless(each_tilted_study(), each(0, 1, -2))
+  frame = each(0..7)
+  for point in model.probes(endless.scene) {
+    place = endless.untwist(point, zoom_at(frame, 7)) else panic("no probe is at the center")
+    next = model.deeper(endless.scene, place.offset, 1.0 / 7.0)
+    expect is_same_place(endless, point, zoom_at((frame + 1) % 7, 7), next, 1e-6)
+  }
 }

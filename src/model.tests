@@ -121,10 +121,14 @@ pub fn probes(scene: Scene) -> List<Point> {
 // Paints copies from the deepest outward, as a person would: each one's backdrop everywhere but in
 // its opening, and then its foreground. Copy 0 is the drawing, and copy -1 is the one around it.
 pub fn paint(scene: Scene, point: Point, outermost: Int, deepest: Int) -> Color? {
+  paint_offset(scene, point - center_of(scene), outermost, deepest)
+}
+
+fn paint_offset(scene: Scene, offset: Point, outermost: Int, deepest: Int) -> Color? {
   center = center_of(scene)
   var color: Color? = none
   for level in reverse outermost..deepest + 1 {
-    local = center + deeper(scene, point - center, F64(-level))
+    local = center + deeper(scene, offset, F64(-level))
     if not scene.drawing.opening.contains(local) {
       color = scene.drawing.ground
       for painted in scene.drawing.backdrop {
@@ -145,28 +149,31 @@ pub fn depth(scene: Scene) -> Int {
   (0.00001.ln() / size_of(scene).ln()).ceil().to_int() else panic("it shrinks")
 }
 
-// Where the straight picture has what a spiral shows at this point. This is the spiral as it's
-// usually written: the offset from the center, as a complex number, to the power 1 - ik.
+// The power to which a spiral raises an offset from the center, as a complex number. It takes one
+// turn to a turn and a step outward for each arm, and a step outward also undoes a tilt.
+pub fn power(scene: Scene, arms: Int) -> Point {
+  vec2(tau - F64(arms) * tilt_of(scene), F64(arms) * size_of(scene).ln()) / tau
+}
+
+// The offset from the center at which the straight picture has what a spiral shows at this point.
+// This is the spiral as it's usually written, with a complex power.
 fn untwist(scene: Scene, arms: Int, point: Point) -> Point {
-  center = scene.nesting.center
-  k = F64(arms) * -scene.nesting.scale.size().ln() / tau
-  z = (point - center) / anchor(scene)
-  (log_size, angle) = (z.length().ln(), z.x.atan2(-z.y))
-  turned = angle - k * log_size
-  center + vec2(turned.sin(), -turned.cos()) * (log_size + k * angle).exp() * anchor(scene)
+  z = (point - center_of(scene)) / anchor(scene)
+  log = vec2(z.length().ln(), z.x.atan2(-z.y)).rotate(power(scene, arms))
+  vec2(log.y.sin(), -log.y.cos()) * log.x.exp() * anchor(scene)
 }
 
 // How far above the center a spiral leaves the drawing in place, as NOTES.md gives it.
 fn anchor(scene: Scene) -> F64 {
   half_side = (F64(scene.drawing.canvas.width) * F64(scene.drawing.canvas.height)).sqrt() / 2.0
-  copy_half_side = half_side * scene.nesting.scale.size()
+  copy_half_side = half_side * size_of(scene)
   (half_side * copy_half_side).sqrt()
 }
 
 // What a frame shows at this point, when the zoom has gone this share of a copy into the opening.
 // A spiral's poster is its frame at 0.
 pub fn paint_frame(scene: Scene, arms: Int, zoom: F64, point: Point) -> Color? {
-  center = scene.nesting.center
-  zoomed = center + (untwist(scene, arms, point) - center) * scene.nesting.scale.size().pow(zoom)
-  paint(scene, zoomed, -3 * depth(scene), 3 * depth(scene))
+  zoomed = deeper(scene, untwist(scene, arms, point), zoom)
+  level = ((zoomed.length() / anchor(scene)).ln() / size_of(scene).ln()).to_int_clamped()
+  paint_offset(scene, zoomed, level - 3 * depth(scene), level + 3 * depth(scene))
 }

@@ -3,6 +3,9 @@
 // A position is a reach, which is the logarithm of its distance from the center, and an angle. The
 // endless picture repeats with each copy along the one, and with each turn along the other. A
 // spiral slants the two, so that going once around also goes a whole number of copies outward.
+//
+// A tilted copy is turned as well as shrunk. So an angle in the drawing is counted from a curve
+// that turns along with the copies, and both directions still repeat in whole steps.
 import math { tau }
 
 // The steps in one copy, and in one turn.
@@ -31,21 +34,30 @@ pub type Frames = Int where 1 <= it <= 1_000_000
 // The natural logarithm of how much larger each copy is than the next, which is at most a million.
 pub type LogGrowth = F64 where 0.0 < it <= 14.0
 
-pub data Winding { arms: Arms, log_growth: LogGrowth }
+// `tilt` is how far each copy is turned clockwise from the one before, in turns.
+pub data Winding { arms: Arms, log_growth: LogGrowth, tilt: F64 = 0.0 }
 
 // The angle by which the spiral slants from a circle, in radians.
-pub fn Winding.twist(self) -> F64 { (F64(@arms) * @log_growth / tau).atan() }
+pub fn Winding.twist(self) -> F64 {
+  (F64(@arms) * @log_growth / tau / (1.0 - @tilt_around())).atan()
+}
+
+// The turns that the tilts of all the arms add up to. A spiral needs this to be less than 1.
+fn Winding.tilt_around(self) -> F64 { F64(@arms) * @tilt }
 
 // The turns that the scene makes between one copy and the next. This is the amount that keeps its
-// angles true, given the slant of the arms.
+// angles true, given the slant of the arms and the tilt.
 pub fn Winding.turns_per_copy(self) -> F64 {
   slant = @log_growth / tau
-  F64(@arms) * slant * slant
+  F64(@arms) * slant * slant - @tilt * (1.0 - @tilt_around())
 }
 
 // Where the straight picture has what the spiral shows at `seen`.
 pub fn Winding.source(self, seen: Polar, zoom: Zoom) -> Source {
-  claim (seen.reach + @arms * seen.angle - zoom - result.reach) % whole == 0
+  claim (@unwound_reach(seen) - zoom - result.reach) % whole == 0
+  claim if @tilt == 0.0 {
+    (seen.reach + @arms * seen.angle - zoom - result.reach) % whole == 0
+  }
 
   Source {
     reach: (@unwound_reach(seen) - zoom).floor_mod(whole),
@@ -53,7 +65,13 @@ pub fn Winding.source(self, seen: Polar, zoom: Zoom) -> Source {
   }
 }
 
-fn Winding.unwound_reach(self, seen: Polar) -> Int { seen.reach + @arms * seen.angle }
+fn Winding.unwound_reach(self, seen: Polar) -> Int { @copies_out(seen.reach) + @arms * seen.angle }
+
+// One turn of a spiral goes less than a turn around the drawing, by the tilts of the copies that it
+// crosses. To keep angles true, going outward has to fall short by the same share.
+fn Winding.copies_out(self, reach: Reach) -> Int {
+  if @tilt == 0.0 { reach } else { steps(F64(reach) * (1.0 - @tilt_around())) }
+}
 
 fn Winding.turn_at(self, reach: Reach) -> Int {
   steps((F64(reach) * @turns_per_copy()).floor_mod(F64(whole)))
