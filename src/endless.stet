@@ -19,10 +19,13 @@ pub type Endless {
   // The center is in the opening, with no front shape over it.
   claim @scene.drawing.color_at(@scene.nesting.center) is none
 
-// Whatever covered the center would be infinitely large further out, and would hide everything.
+// Whatever covered the center would be infinitely large further out, and would hide everything. And
+// if the tilts of its arms made a full turn, a spiral would no longer go forward around the
+// drawing.
 pub table Blocked | message: Str {
   by_foreground   | "a front shape hides the point where the copies converge"
   by_edge         | "the copies converge on or past the edge of the opening"
+  by_tilt         | "the copy's tilt allows no such spiral"
 }
 
 // A center that's on an edge can be rounded off it, though by far less than this.
@@ -41,6 +44,7 @@ pub fn Endless.new(take scene: Scene, arms: Arms) -> Endless {
 
   clearance = scene.drawing.clearance(center)
   if clearance < least_clearance { fail Blocked.by_foreground }
+  if scene.nesting.scale.makes_full_turn(arms) { fail Blocked.by_tilt }
 
   // This is about halfway from the opening to the canvas's edge, where the main subject stands.
   canvas = scene.drawing.canvas

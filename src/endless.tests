@@ -292,3 +292,13 @@ test "each step of a loop undoes an equal share of the size and the tilt, with n
     expect is_same_place(endless, point, zoom_at((frame + 1) % 7, 7), next, 1e-6)
   }
 }
+
+test "a spiral is refused if its arms' tilts make a full turn, unless its center is hidden" {
+  quarter = tilted(scene_of(study), (0, 20))
+  expect Endless(quarter, each(-1000, -4, 0, 3)) succeeds
+  expect Endless(quarter, each(4, 1000)) fails :by_tilt
+  expect Endless(
+    tilted(scene_of("{study}\nfront circle 30,20 5 red"), (0, 20)),
+    4,
+  ) fails :by_foreground
+}

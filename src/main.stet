@@ -72,7 +72,7 @@ fn read_scene(file: cli.File) -> Scene {
 
 fn make_endless(file: cli.File, scene: Scene, arms: Arms) -> Endless {
   Endless(scene, arms) catch blocked {
-    fail Failure.refused("{file.text()}: {report.only_straight(blocked)}")
+    fail Failure.refused("{file.text()}: {report.why_not(blocked)}")
   }
 }
 

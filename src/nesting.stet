@@ -1,5 +1,6 @@
 // Fits a copy of the canvas into the opening, or places it as the designer asks, in exact
 // arithmetic.
+import big { Integer }
 import vectors { vec2 }
 import ./shapes { Bounds, Coordinate, Edge, Length, Point, Spot }
 
@@ -157,6 +158,25 @@ pub fn Scale.size(self) -> F64 { F64(@length_squared()).sqrt() / F64(@under) }
 
 // How far each copy is turned clockwise from the one before, in radians: above -pi, and up to pi.
 pub fn Scale.tilt(self) -> F64 { F64(@down).atan2(F64(@across)) }
+
+// Whether `count` times the tilt, with their signs, is a full turn clockwise or more. Floats can't
+// settle a tie, so this turns a line again and again in whole numbers, and watches for it to come
+// back to the half turn that it started in.
+pub fn Scale.makes_full_turn(self, count: Int) -> Bool {
+  is_clockwise = @down > 0 or (@down == 0 and @across < 0)
+  if not (if count > 0 { is_clockwise } else { @down < 0 }) { return false }
+
+  down = @down.abs()
+  var x = Integer.from_int(1), y = Integer.from_int(0), is_past_half = false
+  for _ in 0..count.abs() {
+    (x, y) = (x.mul_int(@across).sub(y.mul_int(down)), x.mul_int(down).add(y.mul_int(@across)))
+    is_in_first_half = y.sign() > 0 or (y.is_zero() and x.sign() > 0)
+    if is_past_half and is_in_first_half { return true }
+    is_past_half = not is_in_first_half
+  }
+
+  false
+}
 
 pub fn Nesting.place_at(self, point: Point) -> Place {
   claim identical(result.point, point) and identical(result.offset, point - @center)

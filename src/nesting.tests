@@ -1,3 +1,5 @@
+import math
+
 const canvas = Canvas { width: 400, height: 200 }
 
 test "an opening in the middle converges on the middle" {
@@ -113,4 +115,33 @@ test "so they are for the largest and the smallest copies, from the furthest cor
   near = (far.0 - across * x, far.1 - down * y)
   largest = Canvas { width: 1_000_000, height: 1_000_000 }
   check_corners(largest, each(between(far, near), between(near, far)))
+}
+
+fn makes_full_turn(across: Coordinate, down: Coordinate, count: Int) -> Bool {
+  Scale { across, down, under: 1_000_000 }.makes_full_turn(count)
+}
+
+test "tilts that add up to just a full turn count as one, with their signs" {
+  (across, down, least) =
+    each((7, 7, 8), (0, 7, 4), (-7, 7, 3), (-7, 0, 2), (7, -7, -8), (0, -7, -4))
+  for count in [-1000, 1000] + List.filled_by(21, i => i - 10) {
+    expect makes_full_turn(across, down, count) == (count * least.sign() >= least.abs())
+  }
+
+  expect not makes_full_turn(7, 0, each(-1000, 0, 1000))
+}
+
+// Continued fractions, worked to 70 digits, give these as the nearest misses that a scene can hold.
+test "so do tilts that pass it by a trillionth of a radian, but not those that fall as short" {
+  sign = each(1, -1)
+  expect not makes_full_turn(740_557, 84_971 * sign, 55 * sign)
+  expect not makes_full_turn(905_935, 133_326 * sign, 43 * sign)
+  expect makes_full_turn(380_223, 6440 * sign, 371 * sign)
+  expect makes_full_turn(161_643, 497_486 * sign, 5 * sign)
+}
+
+test "away from a tie, floats agree on which tilts make a full turn" (edge: Spot, count: i8) {
+  turns = F64(count) * F64(edge.y).atan2(F64(edge.x)) / math.tau
+  if (turns - 1.0).abs() < 1e-9 { return }
+  expect makes_full_turn(edge.x, edge.y, count) == (turns > 1.0)
 }

@@ -12,7 +12,7 @@ pub fn measurements(scene: Scene, arms: Arms) -> Text {
 }
 
 fn twist(scene: Scene, arms: Arms) -> Text {
-  spiral = Endless(scene, arms) catch blocked { return "Note: {only_straight(blocked)}." }
+  spiral = Endless(scene, arms) catch blocked { return "Note: {why_not(blocked)}." }
   if arms == 0 { return "With no arms, there's no twist." }
   degrees = spiral.winding.twist().to_degrees().abs()
   direction = if arms > 0 { "clockwise" } else { "counterclockwise" }
@@ -20,8 +20,11 @@ fn twist(scene: Scene, arms: Arms) -> Text {
     + "degrees, and winds inward {direction}."
 }
 
-pub fn only_straight(blocked: Blocked) -> Text {
-  "{blocked.message}, so only a straight poster can be drawn"
+pub fn why_not(blocked: Blocked) -> Text {
+  match blocked {
+    :by_foreground | :by_edge => "{blocked.message}, so only a straight poster can be drawn"
+    :by_tilt => blocked.message
+  }
 }
 
 fn number(x: F64) -> Text { x.to_fixed(4).without_trailing_zeros() }
