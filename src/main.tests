@@ -352,3 +352,140 @@ test "so is a spiral's, and each frame of a zoom" with scenarios {
     }
   })
 }
+
+// Checks a gray picture of 12 by 12 pixels, in which each level is written as its ASCII character.
+fn check_grays(scene: Str, command: Str, rows: Str) {
+  levels = rows.replace("\n", "").chars.map(level => "{level}".repeat(3)).join("")
+  with_tool(() => {
+    write_file("placed", scene)
+    expect run_command("{command} placed -o - --size 12 --samples 1")
+      == CommandResult { stdout: "P6\n12 12\n255\n{levels}" }
+  })
+}
+
+test "a floor that's drawn past the canvas runs on to the doorstep" with scenarios {
+  scene = """
+    canvas 120 120 #2e2e2e
+    rect -200,91 320,400 #3d3d3d
+    rect 0,0 33,33 #4c4c4c
+    rect 0,-70 120,-29 #555555
+    opening rect 30,20 90,120
+    copy 31,42 90,42
+    front rect 72,101 101,163 #464646
+    """
+  check_grays(
+    scene,
+    "poster",
+    """
+      LLL.........
+      LLL.........
+      LLLUUUUUU...
+      ............
+      ...LL.......
+      ...LLUUU....
+      ............
+      .....L......
+      .....=F=....
+      ======FF====
+      =======FFF==
+      =======FFF==
+      """,
+  )
+}
+
+const tilted_porthole = """
+  canvas 120 120 #2e2e2e
+  rect -200,91 320,400 #3d3d3d
+  rect -40,-40 43,33 #4c4c4c
+  circle 101,22 19 #4f4f4f
+  opening circle 60,60 37
+  copy 49,17 103,48
+  front rect 77,62 113,83 #464646
+  """
+
+test "a tilted copy makes a spiral" with scenarios {
+  check_grays(
+    tilted_porthole,
+    "poster --arms 2",
+    """
+      LLLL......OO
+      LLLL........
+      LLLLLL..OOFF
+      ....LL..OOOF
+      ......L.OOOF
+      ......LOFFFF
+      ....==FFFFFF
+      ==..===FFFFF
+      .=======....
+      .=========..
+      .===========
+      ..==========
+      """,
+  )
+}
+
+test "a zoom turns as it enters a tilted copy" with scenarios {
+  check_grays(
+    tilted_porthole,
+    "zoom --frames 3 --only 1",
+    """
+      LLL.....OOOO
+      LLL..L..OOOO
+      LLLLLL...OOF
+      L...LL...OFF
+      ......L.OOFF
+      .........OFF
+      .=..==.OFFFF
+      ..====FFFFFF
+      ..=====.....
+      ...=========
+      ...=========
+      ============
+      """,
+  )
+}
+
+test "a tilted zoom's frame after the last is its first" with scenarios {
+  command = "zoom tilted --frames 5 --arms {each(0, 1, -2, 12)}"
+  with_tool(() => {
+    write_file("tilted", tilted_porthole)
+    expect drawn("{command} --only 5") == drawn("{command} --only 0")
+  })
+}
+
+const porthole = "canvas 100 100 white\nopening circle 50,50 30\n"
+
+test "every command refuses a copy that doesn't shrink the scene enough" with scenarios {
+  command = each("poster bad -o -", "zoom bad -o -", "measure bad")
+  corners = each("0,0 99,1", "5,5 5,5")
+  with_tool(() => {
+    write_file("bad", "{porthole}copy {corners}")
+    expect run_command(command) == refusal(
+      "bad: the copy has to shrink the scene: its two points must differ, "
+        + "and be at most 99% of the canvas's width apart"
+    )
+  })
+}
+
+test "a spiral that the tilt forbids is refused" with scenarios {
+  command = each("poster", "zoom")
+  with_tool(() => {
+    write_file("quarter", "{porthole}copy 25,75 25,25")
+    expect run_command("{command} quarter --arms -4 -o -")
+      == refusal("quarter: the copy's tilt allows no such spiral")
+    for arms in [-3, 4] {
+      expect run_command("{command} quarter --arms {arms} -o out --size 4") == CommandResult {}
+    }
+  })
+}
+
+test "copies that converge off the canvas only make a straight poster" with scenarios {
+  with_tool(() => {
+    write_file("far", "{porthole}copy 200,0 200,50")
+    expect run_command("poster far -o out --size 8") == CommandResult {}
+    expect run_command("poster far -o out --arms 4") == refusal(
+      "far: the copies converge on or past the edge of the opening, "
+        + "so only a straight poster can be drawn"
+    )
+  })
+}

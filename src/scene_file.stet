@@ -1,6 +1,6 @@
 // Reads a drawing from its text. README.md describes the format.
 import colors { Color }
-import ./nesting { Canvas }
+import ./nesting { Canvas, Placement }
 import ./scenes { Drawing, Painted }
 import ./shapes { Coordinate, Length, Shape, Spot, max_coordinate }
 
@@ -12,11 +12,12 @@ type BadLine { message: Text }
 type Statement =
   | canvas(Canvas, ground: Color)
   | opening(Shape)
+  | placement(Placement)
   | backdrop(Painted)
   | foreground(Painted)
 
 pub fn parse(text: Str) -> Drawing {
-  var sheet: (Canvas, Color)? = none, opening: Shape? = none
+  var sheet: (Canvas, Color)? = none, opening: Shape? = none, placement: Placement? = none
   var backdrop = List<Painted>(), foreground = List<Painted>()
   for index, line in text.trim_prefix("\u{feff}").lines() {
     (code, _) = line.cut_text("//")
@@ -28,15 +29,24 @@ pub fn parse(text: Str) -> Drawing {
     match take statement {
       :canvas(_, _) if sheet is not none => fail repeated("canvas", index + 1)
       :opening(_) if opening is not none => fail repeated("opening", index + 1)
+      :placement(_) if placement is not none => fail repeated("copy", index + 1)
       :canvas(canvas, ground) => sheet = (canvas, ground)
       :opening(shape) => opening = shape
+      :placement(corners) => placement = corners
       :backdrop(painted) => backdrop.push(painted)
       :foreground(painted) => foreground.push(painted)
     }
   }
 
   (canvas, ground) = sheet else fail missing("canvas")
-  Drawing { canvas, ground, backdrop, opening: opening else fail missing("opening"), foreground }
+  Drawing {
+    canvas,
+    ground,
+    backdrop,
+    opening: opening else fail missing("opening"),
+    foreground,
+    placement,
+  }
 }
 
 fn repeated(keyword: Str, line: Int) -> Mistake {
@@ -56,6 +66,10 @@ fn parse_statement(words: [Str]) -> Statement {
     ["canvas", ..] => fail BadLine { message: "expected canvas WIDTH HEIGHT COLOR" }
     ["opening", kind, ..] => :opening(parse_shape(kind, words[2..]))
     ["opening"] => fail BadLine { message: "expected a shape after opening" }
+    ["copy", left, right] => {
+      :placement(Placement { top_left: parse_spot(left), top_right: parse_spot(right) })
+    }
+    ["copy", ..] => fail BadLine { message: "expected copy X,Y X,Y" }
     ["front", ..] => :foreground(parse_painted(words[1..]))
     else => :backdrop(parse_painted(words))
   }

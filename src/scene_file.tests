@@ -9,6 +9,7 @@ const sample = """
   rect 100,80 0,60 #804000
   opening circle 50,40 20
   circle -5,0 15 gold
+  copy 30,20 75,-4
   """
 
 // What's wrong with a line that follows a good canvas and opening.
@@ -65,6 +66,24 @@ test "a scene has one canvas and one opening" {
   expect parse("canvas 9 9 red") fails Mistake { line: none, message: "the scene has no opening" }
   expect complaint("canvas 9 9 red") == "a scene has only one canvas"
   expect complaint("opening circle 4,4 2") == "a scene has only one opening"
+}
+
+test "a scene may have one copy line, anywhere" {
+  var lines: List<Text> = ["canvas 9 9 red", "opening circle 4,4 2"]
+  expect parse(lines.join("\n")).placement is none
+  lines.insert(each(0..=2), "copy -1,2 3,40")
+  expect parse(lines.join("\n")).placement
+    == Placement { top_left: Spot { x: -1, y: 2 }, top_right: Spot { x: 3, y: 40 } }
+  expect parse(lines.join("\n") + "\ncopy -1,2 3,40") fails Mistake {
+    line: 4,
+    message: "a scene has only one copy",
+  }
+}
+
+test "a malformed copy line is explained" {
+  expect complaint(each("copy", "copy 1,1", "copy 1,1 2,2 3,3")) == "expected copy X,Y X,Y"
+  expect complaint("copy 1,1 2") == "expected a point such as 40,25, but found '2'"
+  expect complaint("copy 1.5,1 2,2").ends_with("but found '1.5'")
 }
 
 test "a line of the wrong form is explained" {

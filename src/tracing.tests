@@ -1,7 +1,4 @@
 import ./model { Figure, Placing, Sketch, scene_of }
-import ./nesting { Placement }
-import ./scenes { Drawing }
-import ./shapes { Spot }
 
 const white = colors.rgb(255, 255, 255)
 const red = colors.rgb(255, 0, 0)
@@ -74,16 +71,13 @@ test "a million copies deep, a wire in the foreground is still found" {
 
 // The copy's canvas only reaches from 30,30 to 50,50, in an opening that's twice as large.
 test "past the copy's canvas are the shapes drawn past its edges, on the canvas's color" {
-  scene = Scene(Drawing {
-    ..scene_of("""
-      canvas 80 80 white
-      rect -99,70 199,199 red
-      opening rect 20,20 60,60
-      front circle -20,40 9 blue
-      """).drawing,
-    placement: Placement { top_left: Spot { x: 30, y: 30 }, top_right: Spot { x: 50, y: 30 } },
-  })
-
+  scene = scene_of("""
+    canvas 80 80 white
+    rect -99,70 199,199 red
+    opening rect 20,20 60,60
+    copy 30,30 50,30
+    front circle -20,40 9 blue
+    """)
   seen = [vec2(40.0, 59.0), vec2(25.0, 40.0), vec2(55.0, 40.0)].map(point => seen_at(scene, point))
   expect seen == [red, blue, white]
 }
