@@ -489,3 +489,59 @@ test "copies that converge off the canvas only make a straight poster" with scen
     )
   })
 }
+
+fn check_measured(scene: Str, options: Str, lines: [Str]) {
+  with_tool(() => {
+    write_file("placed", scene)
+    expect run_command("measure placed {options}")
+      == CommandResult { stdout: lines.join("\n") + "\n" }
+  })
+}
+
+test "measure has no line for the tilt of an upright copy" with scenarios {
+  scene = """
+    canvas 600 800 #17595c
+    rect -600,620 1200,1800 #f6ead0
+    opening rect 210,430 390,800
+    copy 210,470 390,470
+    """
+  check_measured(scene, "", [
+    "The copies converge at 300,671.4286.",
+    "Each is 30% of the size of the one before.",
+    "A spiral of 1 arm joins up with a twist of 10.8474 degrees, and winds inward clockwise.",
+  ])
+}
+
+test "measure prints a tilt, and allows for it in the twist" with scenarios {
+  scene = """
+    copy 119,314 331,254
+    canvas 600 800 #17595c
+    opening polygon 119,314 331,254 416,551 204,611
+    """
+  check_measured(scene, "--arms -2", [
+    "The copies converge at 253.0569,446.4345.",
+    "Each is 36.7212% of the size of the one before.",
+    "Each is turned 15.8025 degrees counterclockwise.",
+    "A spiral of 2 arms joins up with a twist of 19.2685 degrees, and winds inward counterclockwise.",
+  ])
+}
+
+test "measure notes a spiral that the tilt forbids" with scenarios {
+  check_measured("{porthole}copy 99,100 0,100", "--arms 2", [
+    "The copies converge at 49.7487,50.2513.",
+    "Each is 99% of the size of the one before.",
+    "Each is turned 180 degrees clockwise.",
+    "Note: the copy's tilt allows no such spiral.",
+  ])
+}
+
+// The copies converge at about -0.000004,2.
+test "measure prints the slightest tilt, and never -0" with scenarios {
+  check_measured("canvas 1000000 9 white\nopening circle 4,4 2\ncopy 0,1 500000,2", "", [
+    "The copies converge at 0,2.",
+    "Each is 50% of the size of the one before.",
+    "Each is turned 0.0001 degrees clockwise.",
+    "Note: the copies converge on or past the edge of the opening, "
+      + "so only a straight poster can be drawn.",
+  ])
+}
