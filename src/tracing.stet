@@ -36,24 +36,21 @@ fn color_through_opening(scene: Scene, start: Place) -> Color {
 
   claim if is_traced_copy_by_copy(scene, start) { is_from_nearest_copy(scene, start, result) }
 
-  center = scene.nesting.center
-  is_leaping = leaps(scene)
-
   // The center itself is in the opening of every copy, so none of them gives it a color.
   if start.offset == vec2(0.0, 0.0) { return scene.drawing.ground }
+  if leaps(scene) { return color_by_leaps(scene, start) }
 
   var offset = start.offset
   spec var depth = 0
   loop {
     invariant depth >= 0
-    invariant if not is_leaping {
-      identical(offset, offset_in_copy(scene, start, depth)) and is_in_view(scene, start, depth + 1)
-    }
+    invariant identical(offset, offset_in_copy(scene, start, depth))
+    invariant is_in_view(scene, start, depth + 1)
 
-    offset = if is_leaping { offset * leap(scene, offset) } else { scene.nesting.enlarge(offset) }
+    offset = scene.nesting.enlarge(offset)
     spec depth += 1
-    if scene.drawing.color_at(center + offset) is some(color) {
-      proof if not is_leaping { only_one_is_nearest(scene, start, depth, color) }
+    if scene.drawing.color_at(scene.nesting.center + offset) is some(color) {
+      proof only_one_is_nearest(scene, start, depth, color)
       return color
     }
   }
@@ -65,6 +62,15 @@ fn color_through_opening(scene: Scene, start: Place) -> Color {
 fn leaps(scene: Scene) -> Bool {
   100 * scene.nesting.scale.under < 105 * scene.nesting.scale.across
     and scene.drawing.placement is none
+}
+
+// This has a loop of its own, so that a walk that only steps doesn't pay to prepare for leaps.
+fn color_by_leaps(scene: Scene, start: Place) -> Color {
+  var offset = start.offset
+  loop {
+    offset = offset * leap(scene, offset)
+    if scene.drawing.color_at(scene.nesting.center + offset) is some(color) { return color }
+  }
 }
 
 // The growth of as many steps as fit in the clear space around the point, or else of one. An

@@ -74,7 +74,9 @@ fn Winding.copies_out(self, reach: Reach) -> Int {
 }
 
 fn Winding.turn_at(self, reach: Reach) -> Int {
-  steps((F64(reach) * @turns_per_copy()).floor_mod(F64(whole)))
+  // This drops the whole turns just as `floor_mod` would, and is several times as quick.
+  turns = F64(reach) * @turns_per_copy() / F64(whole)
+  steps((turns - turns.floor()) * F64(whole))
 }
 
 pub fn steps(amount: F64) -> Int { amount.round().to_int() else panic("a position is finite") }
