@@ -12,8 +12,11 @@ pub data Placement { top_left: Spot, top_right: Spot }
 // The largest that a placed copy may be.
 const max_percent = 99
 
-type Ratio { over: Int, under: Int }
-  claim @under > 0
+// These hold the center of any copy whose corners are in range.
+type Numerator = Int where -(1 << 62) <= it <= 1 << 62
+type Denominator = Int where 1 <= it <= 1 << 62
+
+data Ratio { over: Numerator, under: Denominator }
 
 // A level line that's `under` long runs `across` to the right and `down` in the next copy. Every
 // other line is shrunk and turned as much, so no scale can stretch or mirror a copy.
@@ -32,8 +35,8 @@ pub type Nesting {
   // Each copy is smaller than the one before.
   claim 0 < @scale.length_squared() < @scale.under * @scale.under
 
-  claim is_rounded(@center.x, @center_x.over, @center_x.under)
-  claim is_rounded(@center.y, @center_y.over, @center_y.under)
+  claim is_rounded(@center.x, @center_x.lowest().over, @center_x.lowest().under)
+  claim is_rounded(@center.y, @center_y.lowest().over, @center_y.lowest().under)
   claim is_rounded(@undo.x, @scale.under * @scale.across, @scale.length_squared())
   claim is_rounded(@undo.y, @scale.under * -@scale.down, @scale.length_squared())
 
@@ -132,7 +135,10 @@ fn about(scale: Scale, center_x: Ratio, center_y: Ratio) -> Nesting {
     Ratio { over: scale.under * -scale.down, under: scale.length_squared() }.float(),
   )
 
-  Nesting { scale, center_x, center_y, center: vec2(center_x.float(), center_y.float()), undo }
+  // A placed center's numerator can have more digits than a float. In lowest terms, a center such
+  // as 250.5 still comes out exactly.
+  center = vec2(center_x.lowest().float(), center_y.lowest().float())
+  Nesting { scale, center_x, center_y, center, undo }
 }
 
 // The position that's as far through start..end, in proportion, as it is through 0..length.
@@ -142,13 +148,17 @@ fn fixed_point(length: Length, start: Int, end: Int) -> Ratio {
   Ratio { over: start * length, under: length - (end - start) }
 }
 
-// A placed center's numerator can have more digits than a float. In lowest terms, a center such as
-// 250.5 still comes out exactly.
+fn Ratio.lowest(self) -> Ratio {
+  claim result.over * @under == @over * result.under
+
+  common = @over.gcd(@under)
+  Ratio { over: @over / common, under: @under / common }
+}
+
 fn Ratio.float(self) -> F64 {
   claim is_rounded(result, @over, @under)
 
-  common = @over.gcd(@under)
-  F64(@over / common) / F64(@under / common)
+  F64(@over) / F64(@under)
 }
 
 fn Scale.length_squared(self) -> Int { @across * @across + @down * @down }
@@ -193,6 +203,10 @@ pub fn Nesting.place_from_center(self, offset: Point) -> Place {
 // How many times larger each copy is than the next.
 pub fn Nesting.growth(self) -> F64 {
   claim if @scale.down == 0 { is_rounded(result, @scale.under, @scale.across.abs()) }
+  claim is_over_root(result, F64(@scale.under), F64(@scale.length_squared())) by {
+    prove 1 <= @scale.length_squared() <= 1_000_000_000_000
+    square_of_quotient(F64(@scale.under), F64(@scale.length_squared()))
+  }
 
   F64(@scale.under) / F64(@scale.length_squared()).sqrt()
 }
@@ -207,6 +221,11 @@ pub fn Nesting.enlarge(self, offset: Point) -> Point {
 // Whether the float is this fraction, to 14 digits.
 spec fn is_rounded(value: F64, over: Int, under: Int) -> Bool {
   (value * F64(under) - F64(over)).abs() <= 1e-14 * F64(over).abs() + 1e-30
+}
+
+// Whether the float is `side` over the square root of `area`, to 14 digits.
+spec fn is_over_root(value: F64, side: F64, area: F64) -> Bool {
+  value > 0.0 and (value * value * area - side * side).abs() <= 1e-14 * (side * side)
 }
 
 spec fn shrinks(canvas: Canvas, opening: Bounds) -> Bool {
@@ -232,15 +251,35 @@ pub spec fn is_placed(nesting: Nesting, canvas: Canvas, placement: Placement) ->
   lands(nesting, 0, placement.top_left) and lands(nesting, canvas.width, placement.top_right)
 }
 
-// Whether shrinking and turning about the center takes the point x,0 exactly to this spot. That's
-// center + scale * (point - center), as complex numbers, multiplied by both denominators.
 spec fn lands(nesting: Nesting, x: Int, spot: Spot) -> Bool {
+  under = nesting.scale.under * nesting.center_x.under
+  (right, below) = in_first_copy(nesting, x, 0)
+  nesting.center_x.under == nesting.center_y.under
+    and right == spot.x * under
+    and below == spot.y * under
+}
+
+// Where a placed copy has the point x,y. That's center + scale * (point - center), as complex
+// numbers, multiplied by the scale's denominator and by the one that the center's two parts share.
+spec fn in_first_copy(nesting: Nesting, x: Int, y: Int) -> (Int, Int) {
   (scale, center_x, center_y) = (nesting.scale, nesting.center_x, nesting.center_y)
-  (right, below) = (x * center_x.under - center_x.over, -center_y.over)
-  under = scale.under * center_x.under
-  center_x.under == center_y.under
-    and center_x.over * scale.under + scale.across * right - scale.down * below == spot.x * under
-    and center_y.over * scale.under + scale.across * below + scale.down * right == spot.y * under
+  (right, below) = (x * center_x.under - center_x.over, y * center_x.under - center_y.over)
+  (
+    center_x.over * scale.under + scale.across * right - scale.down * below,
+    center_y.over * scale.under + scale.across * below + scale.down * right,
+  )
+}
+
+// In the copy, a square is still a square, and is smaller, with its corners in the same order.
+pub proof fn is_never_stretched_or_mirrored(nesting: Nesting, x: Coordinate, y: Coordinate) {
+  spec corner = in_first_copy(nesting, x, y)
+  spec beside = in_first_copy(nesting, x + 1, y)
+  spec below = in_first_copy(nesting, x, y + 1)
+  spec top = (beside.0 - corner.0, beside.1 - corner.1)
+  spec unit = nesting.scale.under * nesting.center_x.under
+
+  claim below.0 - corner.0 == -top.1 and below.1 - corner.1 == top.0
+  claim 0 < top.0 * top.0 + top.1 * top.1 < unit * unit
 }
 
 spec fn is_between(position: Ratio, start: Int, end: Int) -> Bool {
@@ -265,4 +304,10 @@ proof fn large_enough_covers(scale: Scale, length: Length, start: Edge, end: Edg
   require scale.across * length >= (end - start) * scale.under
 
   claim covers(scale, fixed_point(length, start, end), length, start, end)
+}
+
+proof fn square_of_quotient(side: F64, area: F64) {
+  require 1.0 <= side <= 1e6, 1.0 <= area <= 1e12
+
+  claim is_over_root(side / area.sqrt(), side, area)
 }

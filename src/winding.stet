@@ -96,11 +96,23 @@ pub proof fn zoom_is_steady(frame: Int, frames: Frames) {
   claim (zoom_at(frame + 1, frames) - zoom_at(frame, frames) - whole / frames) is 0 | 1
 }
 
+// A zoom moves each point only along the curve that turns with the copies, by as much as it has
+// gone. So a frame's share of the tilt is the same as its share of the size.
+pub proof fn zoom_follows_the_tilt(winding: Winding, seen: Polar, zoom: Zoom) {
+  claim if winding.source(seen, 0) returns first {
+    if winding.source(seen, zoom) returns later {
+      later.angle == first.angle and (first.reach - zoom - later.reach) % whole == 0
+    }
+  }
+}
+
 pub proof fn turns_meet(winding: Winding, before: Polar, after: Polar, zoom: Zoom) {
   require after.reach == before.reach, after.angle == before.angle + whole
 
   // Going once around crosses exactly as many copies as there are arms.
-  claim winding.unwound_reach(after) - winding.unwound_reach(before) == winding.arms * whole
+  claim if winding.unwound_reach(before) returns start {
+    if winding.unwound_reach(after) returns end { end - start == winding.arms * whole }
+  }
 
   // It comes back to the same place in the drawing, so there's no seam.
   claim if winding.source(before, zoom) returns place {
