@@ -306,6 +306,7 @@ proof fn large_enough_covers(scale: Scale, length: Length, start: Edge, end: Edg
   claim covers(scale, fixed_point(length, start, end), length, start, end)
 }
 
+// The prover only follows this rounding when it has the two floats by themselves.
 proof fn square_of_quotient(side: F64, area: F64) {
   require 1.0 <= side <= 1e6, 1.0 <= area <= 1e12
 

@@ -43,7 +43,7 @@ fn color_through_opening(scene: Scene, start: Place) -> Color {
   var offset = start.offset
   spec var depth = 0
   loop {
-    invariant depth >= 0
+    // The walk has reached copy `depth`, and every copy so far has let the next show through.
     invariant identical(offset, offset_in_copy(scene, start, depth))
     invariant is_in_view(scene, start, depth + 1)
 
