@@ -238,6 +238,11 @@ test "a placed copy's frames agree with painting, and its larger copies are clea
   check_larger_copies_are_clear(endless)
 }
 
+test "so do the gallery's" {
+  (gallery, arms) = (scene_of(model.gallery_text), each(-1..=2))
+  check_against_painting(gallery, arms, Endless(gallery, arms))
+}
+
 test "so do the study's, at each tilt" {
   (scene, arms) = (each_tilted_study(), each(-3..=1))
   check_against_painting(scene, arms, Endless(scene, arms))

@@ -545,3 +545,13 @@ test "measure prints the slightest tilt, and never -0" with scenarios {
       + "so only a straight poster can be drawn.",
   ])
 }
+
+// These are README.md's figures.
+test "measure prints the gallery's figures" with scenarios {
+  check_measured(model.gallery_text, "", [
+    "The copies converge at 595.5777,402.9957.",
+    "Each is 49.0306% of the size of the one before.",
+    "Each is turned 11.7683 degrees clockwise.",
+    "A spiral of 1 arm joins up with a twist of 6.6884 degrees, and winds inward clockwise.",
+  ])
+}

@@ -13,6 +13,8 @@ pub const lobby_text: Str = embed "../scenes/lobby.scene"
 
 pub fn lobby() -> Scene { scene_of(lobby_text) }
 
+pub const gallery_text: Str = embed "../scenes/gallery.scene"
+
 pub type Across = Int where 0 <= it <= 60
 pub type Down = Int where 0 <= it <= 40
 pub type Radius = Int where 1 <= it <= 19
