@@ -165,13 +165,11 @@ test "a circle stays round in a zoom through a pinhole by the canvas's edge" {
 // Where a frame shows this point of the drawing. It's the inverse of the model's complex power.
 fn shown_at(endless: Endless, zoom: F64, drawn: Point) -> Point {
   center = endless.scene.nesting.center
-  log_growth = endless.scene.nesting.growth().ln()
-  k = F64(endless.winding.arms) * log_growth / tau
-  z = (drawn - center) / endless.anchor
-  (log_size, angle) = (z.length().ln() + zoom * log_growth, z.x.atan2(-z.y))
-  turned = (angle + k * log_size) / (1.0 + k * k)
-  size = ((log_size - k * angle) / (1.0 + k * k)).exp() * endless.anchor
-  center + vec2(turned.sin(), -turned.cos()) * size
+  power = model.power(endless.scene, endless.winding.arms)
+  z = model.deeper(endless.scene, drawn - center, -zoom) / endless.anchor
+  log = vec2(z.length().ln(), z.x.atan2(-z.y)).rotate(vec2(power.x, -power.y))
+    / power.length_squared()
+  center + vec2(log.y.sin(), -log.y.cos()) * log.x.exp() * endless.anchor
 }
 
 // Draws a dot of radius 1 to the right of a square opening, and looks on each side of its edge.
@@ -306,4 +304,24 @@ test "a spiral is refused if its arms' tilts make a full turn, unless its center
     tilted(scene_of("{study}\nfront circle 30,20 5 red"), (0, 20)),
     4,
   ) fails :by_foreground
+}
+
+test "with a tilt too, the finest detail is true to a hundredth of a unit" {
+  edge = each("500001,500001", "498000,500700", "500000,300000", "400000,900000")
+  scene = scene_of("""
+    canvas 1000000 1000000 white
+    opening rect 200000,200000 990000,990000
+    copy 500000,500000 {edge}
+    circle 100000,700000 1 red
+    """)
+  endless = Endless(scene, each(0, 1, -2))
+  for i in 0..12 {
+    outward = vec2(F64(i).cos(), F64(i).sin())
+    is_red = [0.99, 1.01].map(radius => {
+      point = shown_at(endless, F64(i) / 12.0, vec2(100_000.0, 700_000.0) + outward * radius)
+      endless.color_seen(point, zoom_at(i, 12)) == red
+    })
+
+    expect is_red == [true, false]
+  }
 }

@@ -28,6 +28,29 @@ for scene in barely pinhole; do
   cmp first.ppm again.ppm
 done
 
+# Draws a placed copy, given its two corners and then each number of arms.
+draw_placed() {
+  { cat barely; echo "copy $1"; } > placed
+  shift
+  for arms in "$@"; do
+    timeout 60 "$PROGRAM" poster placed -o out.ppm --size 200 --arms $arms
+    expect_size out.ppm $((15 + 200 * 200 * 3))
+    "$PROGRAM" zoom placed -o first.ppm --size 51 --arms $arms --frames 1000000 --only 0
+    "$PROGRAM" zoom placed -o again.ppm --size 51 --arms $arms --frames 1000000 --only 1000000
+    cmp first.ppm again.ppm
+  done
+}
+
+draw_placed '5000,5000 994999,5001' 0 -1000 1000    # The largest, with the slightest tilt
+draw_placed '500000,500000 500000,499999' 0 -3 1000 # The smallest
+draw_placed '995000,995000 5000,995000' 0 -1000 1   # Upside down
+draw_placed '172207,87236 912764,172207' 55         # The tilts fall only just short of a full turn.
+
+# These copies converge 140 canvases away.
+{ cat barely; echo 'copy -1000000,-1000000 -10000,-1000000'; } > far
+timeout 60 "$PROGRAM" poster far -o out.ppm --size 200
+expect_size out.ppm $((15 + 200 * 200 * 3))
+
 # The longest side, and the most samples.
 printf 'canvas 10000 20 white\nopening circle 5000,10 9\n' > banner
 "$PROGRAM" poster banner -o out.ppm --size 100000 --samples 1
