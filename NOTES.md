@@ -25,7 +25,8 @@ None.
 - A spiral is refused if its arms times the tilt, with their signs, is a full turn or more, exactly.
   A hidden point of convergence is reported first.
 - The point of convergence is hidden if it's behind a front shape, or on or past the opening's edge.
-  It counts as on an edge if it's within a ten-millionth of a unit. A straight poster is still drawn.
+  It counts as on an edge if it's within a ten-millionth of a unit. A straight poster is still
+  drawn.
 - That point itself has the canvas's color, unless something is drawn over it.
 - A polygon that crosses itself is filled by the even-odd rule. One whose corners are all in line is
   refused, and so is a rect with no width or height. An opening that doubles back over all its own
@@ -42,8 +43,9 @@ None.
   shows that motion through its twist, and starts from that spiral's poster.
 - A zoom, like a spiral, shows whatever is in view of the larger copies around the drawing. So its
   first frame isn't always the straight poster, which has the drawing as its outermost copy.
-- `measure` rounds to four places, and never prints `-0`. It has a line for the tilt unless that's 0.
+- `measure` rounds to four places, and never prints `-0`. It has a line for the tilt unless that's
+  0.
 - The shorter side of a picture is rounded to the nearest pixel, and is at least one.
 - The picture is PPM, whatever its file's name ends with.
-- A run that's interrupted leaves a hidden, unfinished file beside the picture, until that picture is
-  next saved.
+- A run that's interrupted leaves a hidden, unfinished file beside the picture, until that picture
+  is next saved.

@@ -32,7 +32,8 @@ file that can't be read, and 3 if the picture can't be written.
 The time grows with the pixels, the samples and the shapes. On four cores, the lobby takes about a
 second as a poster, 13 seconds as a zoom, and 50 seconds as a spiral 9,000 pixels tall. An
 opening that's nearly as large as the canvas has many more copies. With thousands of corners in it
-or in front of it, a poster can take minutes.
+or in front of it, a poster can take minutes. So can a spiral or a zoom of a copy that's placed at
+nearly 99%, if an edge all but touches the point where the copies converge.
 
 ## Writing a scene
 
@@ -52,32 +53,75 @@ or in front of it, a poster can take minutes.
 - `opening` comes once, before a shape with no color. It's cut out of the scene, and holds the copy.
   It has to lie within the canvas, and be both narrower and shorter.
 - `front` before a shape and its color puts it in front of the opening.
+- `copy X,Y X,Y` may come once, anywhere, to place the copy. Without it, the copy is upright, and
+  just large enough to cover the opening.
 
-A spiral or a zoom needs a clear view of the point where the copies converge, so keep the opening
-away from the canvas's edges, and front shapes off that point. `measure` says where it is.
+A spiral or a zoom needs a clear view of the point where the copies converge, so keep that point
+inside the opening, and front shapes off it. `measure` says where it is. If the opening reaches an
+edge of the canvas, place the copy yourself.
+
+## Placing and tilting the copy
+
+The two points of a `copy` line are where the canvas's top left and top right corners land in the
+first copy. They set its size and its tilt, and it's never stretched or mirrored. Each deeper copy
+sits in the one before in the same way. The points may lie outside the opening or the canvas. They
+have to differ, and be at most 99% of the canvas's width apart.
+
+    // A door that reaches the bottom of the canvas, and holds the whole width of the room.
+    canvas 600 800 #17595c
+    rect -600,620 1200,1800 #f6ead0
+    opening rect 210,430 390,800
+    copy 210,470 390,470
+
+The opening still crops the copy. Where it reaches past the copy's canvas, it shows what you drew
+past the canvas's edges, front shapes too, on the canvas's color. So this floor, which is drawn far
+past the bottom, runs on to the doorstep.
+
+To fill a tilted frame, give the frame's own top corners, as scenes/gallery.scene does:
+
+    opening polygon 350,150 926,270 836,702 260,582
+    copy 350,150 926,270
+
+`tmp/hotel measure scenes/gallery.scene` then prints the tilt too:
+
+    The copies converge at 595.5777,402.9957.
+    Each is 49.0306% of the size of the one before.
+    Each is turned 11.7683 degrees clockwise.
+    A spiral of 1 arm joins up with a twist of 6.6884 degrees, and winds inward clockwise.
+
+A zoom's loop goes one copy deep, and turns steadily to undo one tilt. Tilt is counted clockwise,
+above -180 degrees and up to 180. A spiral is refused if its arms times the tilt come to 360 degrees
+or more, with their signs. So the gallery can have up to 30 arms that wind clockwise, and any number
+that wind the other way.
 
 ## What's proved
 
 Each of these is about the function that does the job, on the calls that return.
 
-- An opening whose outline isn't both narrower and shorter than the canvas is refused. Any other
-  that lies within the canvas is accepted.
+- An opening whose outline isn't both narrower and shorter than the canvas is refused. So is a
+  `copy` line whose points are the same, or over 99% of the width apart. Any other scene whose
+  opening lies within the canvas is accepted.
 - The box that's kept for a shape is the smallest one around its outline.
-- The copy covers the opening's box, is no larger than it needs to be, and converges on a point of
-  the box. The floats that tracing uses for that point and for the scale are right to 14 digits.
+- Without a `copy` line, the copy is upright, covers the opening's box, is no larger than it needs
+  to be, and converges on a point of the box.
+- With one, in exact arithmetic, the canvas's top corners land on its two points, and a square in
+  the drawing is a smaller square in the copy, and isn't mirrored.
+- The floats that tracing uses for the point of convergence, and to undo one copy's shrinking and
+  tilt, are right to 14 digits.
 - At each point of a straight poster, the outermost copy's topmost front shape there is what shows,
   and outside the opening the drawing is unchanged.
 - At any depth, a straight poster shows the nearest copy that has something at that point. So a
-  copy's front shapes cover all the deeper copies. This is proved if each copy is at most 95% of the
-  size of the one before, at every point but the one where they converge. A point's place in each
-  copy is worked out in floats, and the proof doesn't bound their rounding.
+  copy's front shapes cover all the deeper copies. This is proved for every placed copy, and for any
+  other that's at most 95% of the size, at every point but the one where they converge. A point's
+  place in each copy is worked out in floats, and the proof takes that step as given.
 - A spiral or a zoom is only made if the point of convergence is in the opening, with no front shape
   over it. Each other point is moved to a place in the drawing, and from there inward the copies
   cover each other as in a straight poster, with the same limits.
-- In the spiral's whole-number coordinates, one turn crosses exactly as many copies as there are
-  arms, and comes back to the same place in the drawing.
-- The frame after a loop's last has the same color as the first at every point. From one frame to
-  the next, the zoom advances by an equal share of a copy, to within 2^-32 of one.
+- In the spiral's whole-number coordinates, at any tilt, one turn crosses exactly as many copies as
+  there are arms, and comes back to the same place in the drawing.
+- At any tilt, the frame after a loop's last has the same color as the first at every point. From
+  one frame to the next, the zoom advances by an equal share of a copy, to within 2^-32 of one, and
+  changes nothing else in those coordinates.
 - A picture's longer side is the size asked for. Its other side is in proportion, to the nearest
   pixel, and is at least one.
 - If the scene is refused or can't be read, no file is written. A picture is only saved under a name
@@ -88,17 +132,25 @@ Each of these is about the function that does the job, on the calls that return.
 
 - Reading a scene, and deciding which points a shape holds, including the even-odd rule. The proofs
   about front shapes take that as given.
-- That tracing ends, and that it misses nothing when the copies are over 95% of the size, where it
-  leaps over those that are clear. Its time there is compared with that at 95%.
-- That rounding doesn't show. On the largest canvas, a dot in a spiral or a zoom is in its place to a
-  hundredth of a unit.
+- That tracing ends, so that the opening is filled. That it misses nothing when a copy with no
+  `copy` line is over 95% of the size, where it leaps over those that are clear. Its time there is
+  compared with that at 95%.
+- The step in floats from one copy to the next. It's tested to take a placed copy's four corners to
+  the canvas's, and compared with painting the copies.
+- That rounding doesn't show. On the largest canvas, a dot in a spiral or a zoom is in its place to
+  a hundredth of a unit.
 - Moving a point of a spiral or a zoom to its place in the drawing, and that the larger copies have
   nothing at that place. It's compared with painting the copies one over another and taking a
   complex power, and the twist with that of Escher's *Print Gallery*.
-- That a scene whose point of convergence is in plain view is accepted for a spiral or a zoom.
+- That those whole-number coordinates follow a tilt. So it's only tested that a tilted spiral's
+  picture joins up and keeps its angles, and that each frame of a zoom undoes its share of the tilt.
+- Which spirals a tilt forbids. That's decided in whole numbers, and tested on exact ties and on the
+  nearest misses that a scene can hold.
+- That any other scene whose point of convergence is in plain view is accepted for a spiral or a
+  zoom.
 - That the commands pass their options on, and what `measure` prints. The tests read the files that
-  are written. They count a spiral's arms and their direction, follow a zoom inward, count the shades
-  that the samples give, and compare every pixel with painting the copies.
+  are written. They count a spiral's arms and their direction, follow a zoom inward, count the
+  shades that the samples give, and compare every pixel with painting the copies.
 - Making pixels from points, which frames are written, and that the looped frame's bytes are equal.
 - That a wrong command line leaves the old picture, that a run that's killed or can't finish writing
   leaves the old one or the whole new one, and that a link to the scene is recognized as the scene.
@@ -107,4 +159,4 @@ Each of these is about the function that does the job, on the calls that return.
 
 - The options and the scene's numbers are checked against their ranges as they're read.
 - The spiral's floats are checked as they become whole numbers. One that was out of range would stop
-  the program. The largest and smallest openings are tested not to.
+  the program. The largest and smallest openings and placed copies are tested not to.
