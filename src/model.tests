@@ -128,9 +128,11 @@ pub fn paint(scene: Scene, point: Point, outermost: Int, deepest: Int) -> Color?
 
 fn paint_offset(scene: Scene, offset: Point, outermost: Int, deepest: Int) -> Color? {
   center = center_of(scene)
-  var color: Color? = none
-  for level in reverse outermost..deepest + 1 {
-    local = center + deeper(scene, offset, F64(-level))
+  edge = top_edge(scene)
+  var color: Color? = none, in_copy = deeper(scene, offset, F64(-deepest))
+  for _ in outermost..=deepest {
+    local = center + in_copy
+    in_copy = edge * in_copy.x + vec2(-edge.y, edge.x) * in_copy.y
     if not scene.drawing.opening.contains(local) {
       color = scene.drawing.ground
       for painted in scene.drawing.backdrop {
