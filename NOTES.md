@@ -1,7 +1,9 @@
 # Notes
 
 ## Open questions about the spec
-None.
+- The ticket for haze doesn't say how a spiral or a zoom fades. A copy can't keep one shade there, or
+  the spiral would have a seam and the loop would jump (rules 5 and 6). So depth changes steadily
+  around a spiral and through a loop, as "Other rules" says. Is that the look that's wanted?
 
 ## Rules that must always hold
 1. An opening that doesn't shrink my scene is refused.
@@ -13,6 +15,9 @@ None.
    meet.
 6. At any tilt, the frame after my loop's last is identical to its first, and the zoom never jumps.
 7. A run that's refused leaves my files as they were, and my scene is never overwritten.
+8. Haze only changes colors. It never moves or uncovers anything.
+9. In a straight poster, my own drawing keeps its exact colors, and a deeper copy is never clearer
+   than the one around it.
 
 ## Other rules
 - Without a `copy` line, the copy is upright, and is the smallest one that covers the box around the
@@ -27,7 +32,8 @@ None.
 - The point of convergence is hidden if it's behind a front shape, or on or past the opening's edge.
   It counts as on an edge if it's within a ten-millionth of a unit. A straight poster is still
   drawn.
-- That point itself has the canvas's color, unless something is drawn over it.
+- That point itself has the canvas's color, or the haze's if that's above 0, unless something is
+  drawn over it. With haze, a sample counts as that point if it's within a billionth of a unit.
 - A polygon that crosses itself is filled by the even-odd rule. One whose corners are all in line is
   refused, and so is a rect with no width or height. An opening that doubles back over all its own
   sides is accepted, and its straight poster has no copies.
@@ -43,6 +49,15 @@ None.
   shows that motion through its twist, and starts from that spiral's poster.
 - A zoom, like a spiral, shows whatever is in view of the larger copies around the drawing. So its
   first frame isn't always the straight poster, which has the drawing as its outermost copy.
+- With haze, copy k of a zoom is at depth k minus the share of the loop that has gone by. So each
+  copy clears as it nears, and ends the loop with the colors that the one around it began with.
+- In a spiral, depth is as in a straight picture on the line straight above the point of convergence.
+  A copy gets one deeper for each arm in a clockwise turn around the picture, with the arms' sign.
+  So along any line out from that point, each copy has one depth, which is one less than the last.
+- Between two whole depths, a color goes evenly from the one's to the other's, and is rounded once.
+  So even at 100, a copy comes out of the haze gradually.
+- At depth 0 or less, a copy has the drawing's exact colors. So the larger copies around the drawing
+  are never more vivid than it is.
 - `measure` rounds to four places, and never prints `-0`. It has a line for the tilt unless that's
   0.
 - The shorter side of a picture is rounded to the nearest pixel, and is at least one.
