@@ -61,7 +61,11 @@ pub fn Endless.color_seen(self, point: Point, zoom: Zoom = 0) -> Color {
   // Twisting and zooming only move points, so the copies cover each other as in a straight poster.
   claim if @untwist(point, zoom) returns some(place) {
     if is_traced_copy_by_copy(@scene, place) {
-      is_from_nearest_copy(@scene, place, result) and front_covers_deeper(@scene, place, result)
+      if tracing.find(@scene, place) returns some(found) {
+        is_from_nearest_copy(@scene, place, found)
+          and front_covers_deeper(@scene, place, found.color)
+          and result == found.color
+      }
     }
   }
 

@@ -5,6 +5,9 @@ import ./nesting { Place }
 import ./scenes { Scene, is_on_top }
 import ./shapes { Point }
 
+// A color as it was drawn, and the copy that it was found in. The drawing itself is copy 0.
+pub data Found { color: Color, depth: Int }
+
 // The color at `start`, when the drawing is the outermost copy.
 pub fn color_seen(scene: Scene, start: Place) -> Color {
   claim every at in 0..scene.drawing.foreground.size {
@@ -18,40 +21,63 @@ pub fn color_seen(scene: Scene, start: Place) -> Color {
     scene.drawing.color_at(start.point) == result
   }
 
-  // Each copy covers the deeper ones, wherever it has a wall or a front shape.
-  claim if is_traced_copy_by_copy(scene, start) { is_from_nearest_copy(scene, start, result) }
-  claim if is_traced_copy_by_copy(scene, start) { front_covers_deeper(scene, start, result) } by {
-    if is_traced_copy_by_copy(scene, start) { nearest_copy_is_in_front(scene, start, result) }
+  claim if is_traced_copy_by_copy(scene, start) {
+    if find(scene, start) returns some(found) { result == found.color }
   }
 
-  color = scene.drawing.color_at(start.point) else return color_through_opening(scene, start)
-  proof only_one_is_nearest(scene, start, 0, color)
-  color
+  find(scene, start)?.color else scene.drawing.ground
+}
+
+// What shows at `start`. The center is in the opening of every copy, so none gives it a color.
+pub fn find(scene: Scene, start: Place) -> Found? {
+  claim (result is none)
+    == (scene.drawing.color_at(start.point) is none and start.offset == vec2(0.0, 0.0))
+  claim if scene.drawing.color_at(start.point) is some(color) {
+    result == Found { color, depth: 0 }
+  }
+
+  // Each copy covers the deeper ones, wherever it has a wall or a front shape.
+  claim if is_traced_copy_by_copy(scene, start) and result is some(found) {
+    is_from_nearest_copy(scene, start, found)
+  }
+
+  claim if is_traced_copy_by_copy(scene, start) and result is some(found) {
+    front_covers_deeper(scene, start, found.color)
+  } by {
+    if is_traced_copy_by_copy(scene, start) and result is some(nearest) {
+      nearest_copy_is_in_front(scene, start, nearest)
+    }
+  }
+
+  if scene.drawing.color_at(start.point) is some(color) {
+    proof only_one_is_nearest(scene, start, 0, color)
+    return Found { color, depth: 0 }
+  }
+
+  if start.offset == vec2(0.0, 0.0) { return none }
+  find_through_opening(scene, start)
 }
 
 // The next copy shows at this point what the drawing has further from the center. So each step
 // moves outward, and the walk ends no later than when it leaves the opening.
-fn color_through_opening(scene: Scene, start: Place) -> Color {
+fn find_through_opening(scene: Scene, start: Place) -> Found {
   proved require scene.drawing.color_at(start.point) is none
 
   claim if is_traced_copy_by_copy(scene, start) { is_from_nearest_copy(scene, start, result) }
 
-  // The center itself is in the opening of every copy, so none of them gives it a color.
-  if start.offset == vec2(0.0, 0.0) { return scene.drawing.ground }
-  if leaps(scene) { return color_by_leaps(scene, start) }
+  if leaps(scene) { return find_by_leaps(scene, start) }
 
-  var offset = start.offset
-  spec var depth = 0
+  var offset = start.offset, depth = 0
   loop {
     // The walk has reached copy `depth`, and every copy so far has let the next show through.
     invariant identical(offset, offset_in_copy(scene, start, depth))
     invariant is_in_view(scene, start, depth + 1)
 
     offset = scene.nesting.enlarge(offset)
-    spec depth += 1
+    depth += 1
     if scene.drawing.color_at(scene.nesting.center + offset) is some(color) {
       proof only_one_is_nearest(scene, start, depth, color)
-      return color
+      return Found { color, depth }
     }
   }
 }
@@ -65,16 +91,20 @@ fn leaps(scene: Scene) -> Bool {
 }
 
 // This has a loop of its own, so that a walk that only steps doesn't pay to prepare for leaps.
-fn color_by_leaps(scene: Scene, start: Place) -> Color {
-  var offset = start.offset
+fn find_by_leaps(scene: Scene, start: Place) -> Found {
+  var offset = start.offset, depth = 0.0
   loop {
-    offset = offset * leap(scene, offset)
-    if scene.drawing.color_at(scene.nesting.center + offset) is some(color) { return color }
+    steps = leap(scene, offset)
+    offset = offset * scene.nesting.growth().pow(steps)
+    depth += steps
+    if scene.drawing.color_at(scene.nesting.center + offset) is some(color) {
+      return Found { color, depth: depth.to_int() else panic("a leap is finite") }
+    }
   }
 }
 
-// The growth of as many steps as fit in the clear space around the point, or else of one. An
-// opening that barely shrinks the scene would otherwise take millions of steps for each pixel.
+// As many steps as fit in the clear space around the point, or else one. An opening that barely
+// shrinks the scene would otherwise take millions of steps for each pixel.
 fn leap(scene: Scene, offset: Point) -> F64 {
   growth = scene.nesting.growth()
 
@@ -82,7 +112,7 @@ fn leap(scene: Scene, offset: Point) -> F64 {
   one_step = offset.length() * (growth - 1.0)
   room = scene.drawing.edge_distance(scene.nesting.center + offset, enough: one_step)
   steps = ((room / offset.length()).log1p() / growth.ln()).floor()
-  growth.pow(max(steps, 1.0))
+  max(steps, 1.0)
 }
 
 // The claims about deeper copies leave out the center, which is the same point in all of them, and
@@ -93,11 +123,11 @@ pub spec fn is_traced_copy_by_copy(scene: Scene, start: Place) -> Bool {
       or 100 * scene.nesting.scale.across <= 95 * scene.nesting.scale.under)
 }
 
-// Whether this is the color of the nearest copy that has one at `start`.
-pub spec fn is_from_nearest_copy(scene: Scene, start: Place, color: Color) -> Bool {
+// Whether this is the nearest copy that has a color at `start`, and that color.
+pub spec fn is_from_nearest_copy(scene: Scene, start: Place, found: Found) -> Bool {
   every depth: Size {
     if is_in_view(scene, start, depth) and color_in_copy(scene, start, depth) is some(drawn) {
-      color == drawn
+      found.color == drawn and found.depth == depth
     }
   }
 }
@@ -139,17 +169,17 @@ spec fn offset_in_copy(scene: Scene, start: Place, depth: Int) -> Point {
 proof fn only_one_is_nearest(scene: Scene, start: Place, depth: Int, color: Color) {
   require depth >= 0, is_in_view(scene, start, depth), color_in_copy(scene, start, depth) == color
 
-  claim is_from_nearest_copy(scene, start, color)
+  claim is_from_nearest_copy(scene, start, Found { color, depth })
 }
 
-proof fn nearest_copy_is_in_front(scene: Scene, start: Place, color: Color) {
-  require is_from_nearest_copy(scene, start, color)
+proof fn nearest_copy_is_in_front(scene: Scene, start: Place, found: Found) {
+  require is_from_nearest_copy(scene, start, found)
 
-  claim front_covers_deeper(scene, start, color)
+  claim front_covers_deeper(scene, start, found.color)
 
   // If a copy is hidden, the first one that hides it is in view, and so gives the color.
   prove every depth: Size {
     is_in_view(scene, start, depth)
-      or any nearer in 0..depth { color_in_copy(scene, start, nearer) == color }
+      or any nearer in 0..depth { color_in_copy(scene, start, nearer) == found.color }
   }
 }

@@ -81,3 +81,18 @@ test "past the copy's canvas are the shapes drawn past its edges, on the canvas'
   seen = [vec2(40.0, 59.0), vec2(25.0, 40.0), vec2(55.0, 40.0)].map(point => seen_at(scene, point))
   expect seen == [red, blue, white]
 }
+
+fn found_at(scene: Scene, point: Point) -> Found? { find(scene, scene.nesting.place_at(point)) }
+
+test "a front shape is found in its own copy, and the wall behind it in the next" {
+  depth = each(0..40)
+  found = [13.0, 16.0].map(x => found_at(scene_of(room), vec2(40.0 + x * 0.5.powi(depth), 40.0)))
+  expect found == [Found { color: red, depth: depth + 1 }, Found { color: blue, depth }]
+}
+
+test "a leap counts the copies that it passes over" {
+  scene = scene_of("canvas 1000000 1000000 white\nopening circle 500000,500000 499999")
+  depth = each(1, 2, 3, 100, 12_345, 5_000_000)
+  radius = 499_999.0 * 0.999998.pow(F64(depth) - 0.5)
+  expect found_at(scene, vec2(500_000.0 + radius, 500_000.0)) == Found { color: white, depth }
+}
