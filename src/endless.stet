@@ -70,7 +70,7 @@ pub fn Endless.color_seen(self, point: Point, zoom: Zoom = 0) -> Color {
   }
 
   place = @untwist(point, zoom) else return @scene.drawing.ground
-  tracing.color_seen(@scene, place)
+  tracing.find(@scene, place)?.color else @scene.drawing.ground
 }
 
 // A place where the straight poster has what's seen at this point. The center has none.

@@ -2,6 +2,7 @@
 import colors { Color }
 import math { tau }
 import vectors { vec2 }
+import ./hazes { Haze, Percent }
 import ./nesting { Canvas, Placement }
 import ./scene_file
 import ./scenes { Drawing, Painted, Scene }
@@ -123,14 +124,22 @@ pub fn probes(scene: Scene) -> List<Point> {
 // Paints copies from the deepest outward, as a person would: each one's backdrop everywhere but in
 // its opening, and then its foreground. Copy 0 is the drawing, and copy -1 is the one around it.
 pub fn paint(scene: Scene, point: Point, outermost: Int, deepest: Int) -> Color? {
-  paint_offset(scene, point - center_of(scene), outermost, deepest)
+  paint_offset(scene, point - center_of(scene), outermost, deepest)?.color
 }
 
-fn paint_offset(scene: Scene, offset: Point, outermost: Int, deepest: Int) -> Color? {
+// A color as it was drawn, and the depth of the copy that painted it.
+pub data Stroke { color: Color, depth: F64 }
+
+pub fn poster_stroke(scene: Scene, point: Point) -> Stroke? {
+  paint_offset(scene, point - center_of(scene), 0, depth(scene))
+}
+
+fn paint_offset(scene: Scene, offset: Point, outermost: Int, deepest: Int) -> Stroke? {
   center = center_of(scene)
   edge = top_edge(scene)
-  var color: Color? = none, in_copy = deeper(scene, offset, F64(-deepest))
-  for _ in outermost..=deepest {
+  var stroke: Stroke? = none, in_copy = deeper(scene, offset, F64(-deepest))
+  for level in reverse outermost..deepest + 1 {
+    var color: Color? = none
     local = center + in_copy
     in_copy = edge * in_copy.x + vec2(-edge.y, edge.x) * in_copy.y
     if not scene.drawing.opening.contains(local) {
@@ -143,9 +152,33 @@ fn paint_offset(scene: Scene, offset: Point, outermost: Int, deepest: Int) -> Co
     for painted in scene.drawing.foreground {
       if painted.shape.contains(local) { color = painted.color }
     }
+
+    if color is some(drawn) { stroke = Stroke { color: drawn, depth: F64(level) } }
   }
 
-  color
+  stroke
+}
+
+// No two of this haze's channels are alike.
+pub const mist = colors.rgb(246, 130, 17)
+
+pub fn hazy(scene: Scene, percent: Percent) -> Scene {
+  Scene(Drawing { ..scene.drawing, haze: Haze(mist, percent) })
+}
+
+// Whether each channel is the nearest to the stroke's in the mist. A half may go either way.
+pub fn is_faded(seen: Color, stroke: Stroke?, percent: Percent) -> Bool {
+  Stroke { color, depth: level } = stroke else panic("enough copies were painted")
+  kept = 1.0 - F64(percent) / 100.0
+  (copies, beyond) = (max(level, 0.0).floor(), max(level, 0.0).floor_mod(1.0))
+  share = kept.pow(copies) * (1.0 - beyond) + kept.pow(copies + 1.0) * beyond
+  [
+    (seen.red(), color.red(), mist.red()),
+    (seen.green(), color.green(), mist.green()),
+    (seen.blue(), color.blue(), mist.blue()),
+  ].all(((got, drawn, haze)) => {
+    (F64(haze) + (F64(drawn) - F64(haze)) * share - F64(got)).abs() <= 0.50001
+  })
 }
 
 // Enough copies to shrink the scene 100,000 times, which is smaller than any probe's distance.
@@ -179,5 +212,5 @@ fn anchor(scene: Scene) -> F64 {
 pub fn paint_frame(scene: Scene, arms: Int, zoom: F64, point: Point) -> Color? {
   zoomed = deeper(scene, untwist(scene, arms, point), zoom)
   level = ((zoomed.length() / anchor(scene)).ln() / size_of(scene).ln()).to_int_clamped()
-  paint_offset(scene, zoomed, level - 3 * depth(scene), level + 3 * depth(scene))
+  paint_offset(scene, zoomed, level - 3 * depth(scene), level + 3 * depth(scene))?.color
 }

@@ -1,5 +1,6 @@
 // A drawing with an opening in it, and what one copy of it shows at each point.
 import colors { Color }
+import ./hazes { Haze }
 import ./nesting { Canvas, Misfit, Nesting, Placement }
 import ./shapes { Bounds, Outline, Point, Shape }
 
@@ -14,6 +15,7 @@ pub data Drawing {
   opening: Shape,
   foreground: List<Painted>,
   placement: Placement? = none,  // Without one, the copy is fitted to the opening.
+  haze: Haze? = none,
 }
 
 // A drawing whose opening shrinks it.
@@ -70,6 +72,16 @@ pub fn Drawing.color_at(self, point: Point) -> Color? {
   if @opening.contains(point) { return none }
   top_color(@backdrop, point) else @ground
 }
+
+// A color of the drawing, as it looks at this depth. See `Haze.fade`.
+pub fn Drawing.faded(self, drawn: Color, depth: Int) -> Color {
+  claim if @haze is none or depth <= 0 { result == drawn }
+
+  if @haze is some(haze) { haze.fade(drawn, depth) } else { drawn }
+}
+
+// The color of the point where the copies converge, if nothing is drawn over it.
+pub fn Drawing.center_color(self) -> Color { @haze?.color else @ground }
 
 // The radius around the point within which the next copy shows through. It's 0 if it doesn't here.
 pub fn Drawing.clearance(self, point: Point) -> F64 {

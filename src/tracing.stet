@@ -4,6 +4,7 @@ import vectors { vec2 }
 import ./nesting { Place }
 import ./scenes { Scene, is_on_top }
 import ./shapes { Point }
+import ./winding { whole }
 
 // A color as it was drawn, and the copy that it was found in. The drawing itself is copy 0.
 pub data Found { color: Color, depth: Int }
@@ -21,11 +22,15 @@ pub fn color_seen(scene: Scene, start: Place) -> Color {
     scene.drawing.color_at(start.point) == result
   }
 
+  // Haze only changes the color that was found, by the depth of its copy.
   claim if is_traced_copy_by_copy(scene, start) {
-    if find(scene, start) returns some(found) { result == found.color }
+    if find(scene, start) returns some(found) {
+      result == scene.drawing.faded(found.color, found.depth * whole)
+    }
   }
 
-  find(scene, start)?.color else scene.drawing.ground
+  found = find(scene, start) else return scene.drawing.center_color()
+  scene.drawing.faded(found.color, found.depth * whole)
 }
 
 // What shows at `start`. The center is in the opening of every copy, so none gives it a color.

@@ -1,3 +1,4 @@
+import ./hazes { Percent }
 import ./model { Figure, Placing, Sketch, scene_of }
 
 const white = colors.rgb(255, 255, 255)
@@ -95,4 +96,40 @@ test "a leap counts the copies that it passes over" {
   depth = each(1, 2, 3, 100, 12_345, 5_000_000)
   radius = 499_999.0 * 0.999998.pow(F64(depth) - 0.5)
   expect found_at(scene, vec2(500_000.0 + radius, 500_000.0)) == Found { color: white, depth }
+}
+
+fn check_against_hazy_painting(scene: Scene, percent: Percent) {
+  hazy = model.hazy(scene, percent)
+  for point in model.probes(scene) {
+    expect model.is_faded(seen_at(hazy, point), model.poster_stroke(scene, point), percent)
+    expect found_at(hazy, point) == found_at(scene, point)
+  }
+}
+
+test "haze fades each copy as a whole, and moves nothing" (sketch: Sketch, percent: Percent) {
+  check_against_hazy_painting(sketch.scene() else return, percent)
+}
+
+test "so it does where tracing leaps, and where the copy is placed" (
+  sketch: Sketch,
+  placing: Placing,
+) {
+  scene = Sketch { ..sketch, opening: :block((1, 1), (59, 39)) }.scene() else panic("it shrinks")
+  expect leaps(scene)
+  check_against_hazy_painting(scene, 3)
+  check_against_hazy_painting(model.placed(scene, placing, 0.2) else return, 30)
+}
+
+test "so it does in the lobby and the gallery" {
+  check_against_hazy_painting(
+    scene_of(each(model.lobby_text, model.gallery_text)),
+    each(1, 25, 100),
+  )
+}
+
+test "with haze, the point where the copies converge has its color, unless it's drawn over" {
+  percent = each(1, 100)
+  center = vec2(40.0, 40.0)
+  expect seen_at(model.hazy(scene_of(room), percent), center) == model.mist
+  expect seen_at(model.hazy(scene_of("{room}\nfront circle 40,40 1 red"), percent), center) == red
 }
