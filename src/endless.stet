@@ -14,6 +14,7 @@ pub type Endless {
   pub readonly winding: Winding,
   anchor: F64,        // Straight above the center at this distance, the spiral matches the drawing.
   clear_radius: F64,  // A whole number of copies from the anchor, with nothing drawn inside it.
+  clear_copies: Int,  // That number.
   clear_angle: F64,   // How far those copies are turned in all, in turns.
 }
   // The center is in the opening, with no front shape over it.
@@ -54,32 +55,44 @@ pub fn Endless.new(take scene: Scene, arms: Arms) -> Endless {
   clear_radius = anchor * (-copies_inward * log_growth).exp()
   tilt = scene.nesting.scale.tilt() / tau
   clear_angle = (copies_inward * tilt).floor_mod(1.0)
-  Endless { scene, winding: Winding { arms, log_growth, tilt }, anchor, clear_radius, clear_angle }
+  Endless {
+    scene,
+    winding: Winding { arms, log_growth, tilt },
+    anchor,
+    clear_radius,
+    clear_copies: copies_inward.to_int() else panic("the center has some clearance"),
+    clear_angle,
+  }
 }
+
+// A place to trace from, and the depth in steps of the copy that stands in for the drawing there.
+data Start { place: Place, depth: Int }
 
 pub fn Endless.color_seen(self, point: Point, zoom: Zoom = 0) -> Color {
   // Twisting and zooming only move points, so the copies cover each other as in a straight poster.
-  claim if @untwist(point, zoom) returns some(place) {
-    if is_traced_copy_by_copy(@scene, place) {
-      if tracing.find(@scene, place) returns some(found) {
-        is_from_nearest_copy(@scene, place, found)
-          and front_covers_deeper(@scene, place, found.color)
-          and result == found.color
+  claim if @untwist(point, zoom) returns some(start) {
+    if is_traced_copy_by_copy(@scene, start.place) {
+      if tracing.find(@scene, start.place) returns some(found) {
+        is_from_nearest_copy(@scene, start.place, found)
+          and front_covers_deeper(@scene, start.place, found.color)
+          and result == @scene.drawing.faded(found.color, start.depth + found.depth * whole)
       }
     }
   }
 
-  place = @untwist(point, zoom) else return @scene.drawing.ground
-  tracing.find(@scene, place)?.color else @scene.drawing.ground
+  start = @untwist(point, zoom) else return @scene.drawing.center_color()
+  found = tracing.find(@scene, start.place) else return @scene.drawing.center_color()
+  @scene.drawing.faded(found.color, start.depth + found.depth * whole)
 }
 
 // A place where the straight poster has what's seen at this point. The center has none.
-fn Endless.untwist(self, point: Point, zoom: Zoom) -> Place? {
+fn Endless.untwist(self, point: Point, zoom: Zoom) -> Start? {
   claim (result is none) == (point - @scene.nesting.center == vec2(0.0, 0.0))
 
   offset = point - @scene.nesting.center
   if offset == vec2(0.0, 0.0) { return none }
-  @place_of(@winding.source(@polar(offset), zoom))
+  source = @winding.source(@polar(offset), zoom)
+  Start { place: @place_of(source), depth: source.depth - @clear_copies * whole }
 }
 
 // Angles go clockwise from straight up.

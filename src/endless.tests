@@ -1,3 +1,4 @@
+import ./hazes { Percent }
 import ./model { Placing, Sketch, scene_of }
 
 type FewArms = Int where -5 <= it <= 5
@@ -114,7 +115,7 @@ test "each frame is the first one, magnified and turned about the center" {
 fn check_larger_copies_are_clear(endless: Endless) {
   center = endless.scene.nesting.center
   for i, point in model.probes(endless.scene) {
-    place = endless.untwist(point, zoom_at(i % 7, 7)) else panic("no probe is at the center")
+    place = endless.untwist(point, zoom_at(i % 7, 7))?.place else panic("no probe is at the center")
     for level in 1..6 {
       in_larger = center + model.deeper(endless.scene, place.offset, F64(level))
       expect endless.scene.drawing.color_at(in_larger) is none
@@ -280,7 +281,7 @@ test "at any tilt, a spiral keeps its anchor, and turns a small square there by 
 
 // Whether a frame's point is traced from this offset, or from the same place in another copy.
 fn is_same_place(endless: Endless, shown: Point, zoom: Zoom, offset: Point, error: F64) -> Bool {
-  place = endless.untwist(shown, zoom) else panic("it isn't the center")
+  place = endless.untwist(shown, zoom)?.place else panic("it isn't the center")
   copies = ((place.offset.length() / offset.length()).ln() / endless.winding.log_growth).round()
   (model.deeper(endless.scene, place.offset, copies) - offset).length() < error
 }
@@ -290,7 +291,7 @@ test "each step of a loop undoes an equal share of the size and the tilt, with n
   endless = Endless(each_tilted_study(), each(0, 1, -2))
   frame = each(0..7)
   for point in model.probes(endless.scene) {
-    place = endless.untwist(point, zoom_at(frame, 7)) else panic("no probe is at the center")
+    place = endless.untwist(point, zoom_at(frame, 7))?.place else panic("no probe is at the center")
     next = model.deeper(endless.scene, place.offset, 1.0 / 7.0)
     expect is_same_place(endless, point, zoom_at((frame + 1) % 7, 7), next, 1e-6)
   }
@@ -324,4 +325,78 @@ test "with a tilt too, the finest detail is true to a hundredth of a unit" {
 
     expect is_red == [true, false]
   }
+}
+
+fn check_against_hazy_painting(scene: Scene, arms: Arms, percent: Percent) {
+  endless = Endless(model.hazy(scene, percent), arms) catch _ { return }
+  for i, point in model.probes(scene).first_items(40) {
+    stroke = model.frame_stroke(scene, arms, F64(i % 6) / 5.0, point)
+    expect model.is_faded(endless.color_seen(point, zoom_at(i % 6, 5)), stroke, percent)
+  }
+}
+
+test "with haze, the frames agree with painting the copies and fading each by its depth" (
+  sketch: Sketch,
+  arms: FewArms,
+  percent: Percent,
+) {
+  opening = each(sketch.opening, model.Figure.disc(30, 20, 15))
+  check_against_hazy_painting(Sketch { ..sketch, opening }.scene() else return, arms, percent)
+}
+
+test "so they do at each tilt, and where tracing leaps" {
+  (arms, percent) = (each(-3, 0, 1), each(5, 100))
+  check_against_hazy_painting(each_tilted_study(), arms, percent)
+  check_against_hazy_painting(scene_of("canvas 60 40 red\nopening rect 1,1 59,39"), arms, percent)
+}
+
+// Nothing is drawn but the canvas, so a point's color only tells its depth.
+const bare = "canvas 100 100 black\nopening circle 50,50 25"
+
+fn each_bare_room() -> Scene { tilted(scene_of(bare), each((50, 0), (40, 30), (0, -50))) }
+
+test "along any line toward the center, each copy is flat, and one step hazier than the last" {
+  endless = Endless(model.hazy(each_bare_room(), 25), each(-3, 0, 1, 2))
+  (angle, zoom) = (each(0.3, 2.0, 4.5), zoom_at(each(0, 1, 2), 3))
+  var left = List.filled_by(400, i => {
+    offset = vec2(angle.cos(), angle.sin()) * 500.0 * 0.95.powi(i)
+    F64(model.mist.red() - endless.color_seen(endless.scene.nesting.center + offset, zoom).red())
+  })
+
+  // The first step is short, since the larger copies are no clearer than the drawing.
+  left.dedup()
+  expect left[0] == F64(model.mist.red()) and left[0] > left[1] >= left[0] * 0.75 - 0.5
+  for k in 1..6 {
+    expect (left[k + 1] - left[k] * 0.75).abs() <= 0.5 + 0.5 * 0.75
+  }
+}
+
+// The brightest channel changes by 246 from clear to lost.
+fn is_near(a: Color, b: Color, most: Int) -> Bool { (Int(a.red()) - Int(b.red())).abs() <= most }
+
+test "a hazy spiral has no seam" {
+  spiral = Endless(model.hazy(each_bare_room(), each(10, 100)), each(-3, 1, 2))
+  down = each(-50.0, 50.0)
+  for i in 0..100 {
+    along = spiral.scene.nesting.center + vec2(0.0, down * 0.95.powi(i) + 0.0013)
+    side = vec2(1e-8, 0.0)
+    expect is_near(spiral.color_seen(along - side), spiral.color_seen(along + side), 1)
+  }
+}
+
+// This follows a point of the picture outward for two loops, so it passes the end of one.
+test "a copy comes out of the haze a little in each frame, even at 100%" {
+  endless = Endless(model.hazy(each_bare_room(), each(10, 99, 100)), 0)
+  seen = List.filled_by(101, frame => {
+    offset = model.deeper(endless.scene, vec2(7.0, 5.0), F64(frame) / -50.0)
+    endless.color_seen(endless.scene.nesting.center + offset, zoom_at(frame % 50, 50))
+  })
+
+  expect seen[0] != seen[100] and seen[100] == colors.rgb(0, 0, 0)
+  for frame in 0..100 { expect is_near(seen[frame], seen[frame + 1], 5) }
+}
+
+test "the center of a hazy spiral or zoom has the haze's color" {
+  endless = Endless(model.hazy(scene_of(bare), 1), each(0, 2))
+  expect endless.color_seen(vec2(50.0, 50.0), zoom_at(each(0..=3), 3)) == model.mist
 }

@@ -210,7 +210,14 @@ fn anchor(scene: Scene) -> F64 {
 // What a frame shows at this point, when the zoom has gone this share of a copy into the opening.
 // A spiral's poster is its frame at 0.
 pub fn paint_frame(scene: Scene, arms: Int, zoom: F64, point: Point) -> Color? {
+  frame_stroke(scene, arms, zoom, point)?.color
+}
+
+// As NOTES.md has it, a copy gets deeper clockwise around a spiral, and nearer through a zoom.
+pub fn frame_stroke(scene: Scene, arms: Int, zoom: F64, point: Point) -> Stroke? {
   zoomed = deeper(scene, untwist(scene, arms, point), zoom)
   level = ((zoomed.length() / anchor(scene)).ln() / size_of(scene).ln()).to_int_clamped()
-  paint_offset(scene, zoomed, level - 3 * depth(scene), level + 3 * depth(scene))?.color
+  stroke = try paint_offset(scene, zoomed, level - 3 * depth(scene), level + 3 * depth(scene))
+  offset = point - center_of(scene)
+  Stroke { ..stroke, depth: stroke.depth + F64(arms) * offset.x.atan2(-offset.y) / tau - zoom }
 }

@@ -23,8 +23,8 @@ pub type Angle = Int where -whole <= it <= whole
 
 pub data Polar { reach: Reach, angle: Angle }
 
-// A position within one copy and one turn.
-pub data Source { reach: Fraction, angle: Fraction }
+// A position within one copy and one turn, and how deep in the picture that copy is seen, in steps.
+pub data Source { reach: Fraction, angle: Fraction, depth: Int }
 
 // How far the view has moved into the opening, up to one whole copy.
 pub type Zoom = Int where 0 <= it <= whole
@@ -59,9 +59,14 @@ pub fn Winding.source(self, seen: Polar, zoom: Zoom) -> Source {
     (seen.reach + @arms * seen.angle - zoom - result.reach) % whole == 0
   }
 
+  reach = (@unwound_reach(seen) - zoom).floor_mod(whole)
   Source {
-    reach: (@unwound_reach(seen) - zoom).floor_mod(whole),
+    reach,
     angle: (seen.angle - @turn_at(seen.reach)).floor_mod(whole),
+
+    // Counting copies would leave a seam after a turn, and a jump after a loop. This is that count
+    // plus the part of a copy that the turn and the zoom have made so far, which has neither.
+    depth: reach - @copies_out(seen.reach),
   }
 }
 
@@ -114,7 +119,7 @@ pub proof fn turns_meet(winding: Winding, before: Polar, after: Polar, zoom: Zoo
     if winding.unwound_reach(after) returns end { end - start == winding.arms * whole }
   }
 
-  // It comes back to the same place in the drawing, so there's no seam.
+  // It comes back to the same place in the drawing, at the same depth, so there's no seam.
   claim if winding.source(before, zoom) returns place {
     if winding.source(after, zoom) returns again { again == place }
   }

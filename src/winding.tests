@@ -18,6 +18,9 @@ test "one arm gives the twist of Escher's Print Gallery" {
 
 test "with no arms, nothing is twisted" (reach: i32, angle: i32) {
   straight = Winding { arms: 0, log_growth: 2.0 }
-  expect straight.source(Polar { reach, angle }, 0)
-    == Source { reach: Int(reach).floor_mod(whole), angle: Int(angle).floor_mod(whole) }
+  expect straight.source(Polar { reach, angle }, 0) == Source {
+    reach: Int(reach).floor_mod(whole),
+    angle: Int(angle).floor_mod(whole),
+    depth: -Int(reach).floor_div(whole) * whole,
+  }
 }
