@@ -353,13 +353,18 @@ test "so is a spiral's, and each frame of a zoom" with scenarios {
   })
 }
 
-// Checks a gray picture of 12 by 12 pixels, in which each level is written as its ASCII character.
+// Checks a square gray picture, in which each level is written as its ASCII character.
 fn check_grays(scene: Str, command: Str, rows: Str) {
-  levels = rows.replace("\n", "").chars.map(level => "{level}".repeat(3)).join("")
+  check_levels(scene, command, rows.lines()
+    .map(row => { row.chars.map(level => "{level}".repeat(3)).join("") }))
+}
+
+// The same in color, with three characters to a pixel.
+fn check_levels(scene: Str, command: Str, rows: [Text]) {
   with_tool(() => {
     write_file("placed", scene)
-    expect run_command("{command} placed -o - --size 12 --samples 1")
-      == CommandResult { stdout: "P6\n12 12\n255\n{levels}" }
+    expect run_command("{command} placed -o - --size {rows.size} --samples 1")
+      == CommandResult { stdout: "P6\n{rows.size} {rows.size}\n255\n{rows.join("")}" }
   })
 }
 
@@ -554,4 +559,189 @@ test "measure prints the gallery's figures" with scenarios {
     "Each is turned 11.7683 degrees clockwise.",
     "A spiral of 1 arm joins up with a twist of 6.6884 degrees, and winds inward clockwise.",
   ])
+}
+
+test "each copy is nearer to the haze's color, and the center has it" with scenarios {
+  scene = """
+    canvas 110 110 #2e2e2e
+    opening rect 19,19 91,91
+    haze #7a7a7a 30
+    """
+  check_grays(
+    scene,
+    "poster",
+    """
+      ...........
+      ...........
+      ..EEEEEEE..
+      ..EUUUUUE..
+      ..EUhhhUE..
+      ..EUhzhUE..
+      ..EUhhhUE..
+      ..EUUUUUE..
+      ..EEEEEEE..
+      ...........
+      ...........
+      """,
+  )
+}
+
+test "a copy's front shapes fade with it, and the drawing's don't" with scenarios {
+  scene = """
+    haze #7a4130 40
+    canvas 120 120 #2e2e2e
+    rect 0,91 120,120 #3d5a6b
+    opening rect 22,22 98,98
+    front rect 72,52 113,73 #46786e
+    """
+  check_levels(scene, "poster", [
+    "....................................",
+    "....................................",
+    "......L6/L6/L6/L6/L6/L6/L6/L6/......",
+    "......L6/L6/L6/L6/L6/L6/L6/L6/......",
+    "......L6/L6/j=0j=0j=0j=0L6/L6/......",
+    "......L6/L6/j=0t@0t@0FxnFxnFxnFxn...",
+    "......L6/L6/j=0uC5gUFFxnFxnFxnFxn...",
+    "......L6/L6/mF=mF=mF=mF=L6/L6/......",
+    "......UPSUPSUPSUPSUPSUPSUPSUPS......",
+    "=Zk=ZkUPSUPSUPSUPSUPSUPSUPSUPS=Zk=Zk",
+    "=Zk=Zk=Zk=Zk=Zk=Zk=Zk=Zk=Zk=Zk=Zk=Zk",
+    "=Zk=Zk=Zk=Zk=Zk=Zk=Zk=Zk=Zk=Zk=Zk=Zk",
+  ])
+}
+
+test "a tilted copy fades too" with scenarios {
+  scene = """
+    canvas 120 120 #7a7a7a
+    rect -200,91 320,400 #6b6b6b
+    haze #232323 35
+    circle 101,22 19 #4f4f4f
+    opening circle 60,60 47
+    copy 42,2 114,44
+    front rect 77,62 113,83 #646464
+    """
+  check_grays(
+    scene,
+    "poster",
+    """
+      zzzzzzzzzOOz
+      zzzzz\\\\zOOOO
+      zzz\\\\\\\\\\\\OOO
+      zz\\HH;HH\\\\Oz
+      zz\\H0+3HH@zz
+      z\\A7-%-;H@@z
+      zRA73(3;dddz
+      zzRA;>MMdddz
+      zzRRAHHM\\\\zz
+      kkkRRRRR\\kkk
+      kkkkkRRkkkkk
+      kkkkkkkkkkkk
+      """,
+  )
+}
+
+test "the copies that tracing leaps over count toward the haze" with scenarios {
+  scene = """
+    canvas 1000 1000 #232323
+    opening rect 10,10 990,990
+    haze #7a7a7a 1
+    """
+  check_grays(
+    scene,
+    "poster",
+    """
+      &&&&&&&&&&&&
+      &..........&
+      &.77777777.&
+      &.7BBBBBB7.&
+      &.7BNNNNB7.&
+      &.7BN``NB7.&
+      &.7BN``NB7.&
+      &.7BNNNNB7.&
+      &.7BBBBBB7.&
+      &.77777777.&
+      &..........&
+      &&&&&&&&&&&&
+      """,
+  )
+}
+
+test "at 100, the opening is plain haze, behind the front shapes" with scenarios {
+  scene = """
+    canvas 80 80 #2e2e2e
+    rect 0,0 33,33 #4c4c4c
+    opening rect 10,10 70,70
+    front rect 52,32 80,48 #464646
+    haze #484848 100
+    """
+  check_grays(
+    scene,
+    "poster",
+    """
+      LLL.....
+      LHHHHHH.
+      LHHHHHH.
+      .HHHHFFF
+      .HHHHFFF
+      .HHHHHH.
+      .HHHHHH.
+      ........
+      """,
+  )
+}
+
+test "measure takes no notice of haze" with scenarios {
+  scene = """
+    canvas 600 800 #17595c
+    rect -600,620 1200,1800 #f6ead0
+    opening rect 210,430 390,800
+    copy 210,470 390,470
+    haze midnightblue 20 // dusk
+    """
+  check_measured(scene, "", [
+    "The copies converge at 300,671.4286.",
+    "Each is 30% of the size of the one before.",
+    "A spiral of 1 arm joins up with a twist of 10.8474 degrees, and winds inward clockwise.",
+  ])
+}
+
+test "a malformed or second haze line is refused, with its line" with scenarios {
+  with_tool(() => {
+    write_file("thick", "{porthole}haze black 101\n")
+    expect run_command("poster thick -o -")
+      == refusal("thick:3: expected a whole number from 0 to 100, but found '101'")
+    write_file("twice", "haze black 0\n{porthole}haze black 20\n")
+    expect run_command("measure twice") == refusal("twice:4: a scene has only one haze")
+  })
+}
+
+// The middle of this picture is the point where the copies converge.
+test "a haze of 0 changes nothing, and one of 1 does" with scenarios {
+  command = each("poster scene", "poster scene --arms 2", "zoom scene --frames 3")
+  with_tool(() => {
+    pictures = ["", "haze gold 0", "haze gold 1"].map(line => {
+      write_file("scene", "{target}\n{line}")
+      expect run_command("{command} -o out --size 25") == CommandResult {}
+      images("out", 25, 25)
+    })
+
+    expect pictures[0] == pictures[1] and pictures[0] != pictures[2]
+  })
+}
+
+test "a hazy zoom's frame after the last is its first" with scenarios {
+  command = "zoom hazy --frames 5 --arms {each(0, 1, -2)}"
+  percent = each(25, 100)
+  with_tool(() => {
+    write_file("hazy", "{tilted_porthole}\nhaze gold {percent}")
+    expect drawn("{command} --only 5") == drawn("{command} --only 0")
+  })
+}
+
+// No sample is exactly on the edge of a copy, where a zoom may round to either side.
+test "with no larger copy in view, a hazy zoom starts from the straight poster" with scenarios {
+  with_tool(() => {
+    write_file("hazy", "canvas 100 100 red\nopening rect 26,26 74,74\nhaze navy 30")
+    expect drawn("zoom hazy --only 0 --samples 2") == drawn("poster hazy --samples 2")
+  })
 }

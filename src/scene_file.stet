@@ -1,5 +1,6 @@
 // Reads a drawing from its text. README.md describes the format.
 import colors { Color }
+import ./hazes { Haze, Percent }
 import ./nesting { Canvas, Placement }
 import ./scenes { Drawing, Painted }
 import ./shapes { Coordinate, Length, Shape, Spot, max_coordinate }
@@ -13,11 +14,13 @@ type Statement =
   | canvas(Canvas, ground: Color)
   | opening(Shape)
   | placement(Placement)
+  | haze(Haze?)
   | backdrop(Painted)
   | foreground(Painted)
 
 pub fn parse(text: Str) -> Drawing {
   var sheet: (Canvas, Color)? = none, opening: Shape? = none, placement: Placement? = none
+  var haze: Haze? = none, has_haze_line = false
   var backdrop = List<Painted>(), foreground = List<Painted>()
   for index, line in text.trim_prefix("\u{feff}").lines() {
     (code, _) = line.cut_text("//")
@@ -30,9 +33,11 @@ pub fn parse(text: Str) -> Drawing {
       :canvas(_, _) if sheet is not none => fail repeated("canvas", index + 1)
       :opening(_) if opening is not none => fail repeated("opening", index + 1)
       :placement(_) if placement is not none => fail repeated("copy", index + 1)
+      :haze(_) if has_haze_line => fail repeated("haze", index + 1)
       :canvas(canvas, ground) => sheet = (canvas, ground)
       :opening(shape) => opening = shape
       :placement(corners) => placement = corners
+      :haze(given) => (haze, has_haze_line) = (given, true)
       :backdrop(painted) => backdrop.push(painted)
       :foreground(painted) => foreground.push(painted)
     }
@@ -46,6 +51,7 @@ pub fn parse(text: Str) -> Drawing {
     opening: opening else fail missing("opening"),
     foreground,
     placement,
+    haze,
   }
 }
 
@@ -70,6 +76,8 @@ fn parse_statement(words: [Str]) -> Statement {
       :placement(Placement { top_left: parse_spot(left), top_right: parse_spot(right) })
     }
     ["copy", ..] => fail BadLine { message: "expected copy X,Y X,Y" }
+    ["haze", color, percent] => :haze(parse_haze(parse_color(color), percent))
+    ["haze", ..] => fail BadLine { message: "expected haze COLOR PERCENT" }
     ["front", ..] => :foreground(parse_painted(words[1..]))
     else => :backdrop(parse_painted(words))
   }
@@ -97,6 +105,16 @@ fn parse_shape(kind: Str, words: [Str]) -> Shape {
     }
     else => fail expected("circle, rect or polygon", kind)
   }
+}
+
+// Returns none at 0%, which changes nothing.
+fn parse_haze(color: Color, percent: Str) -> Haze? {
+  if percent.to_int() is some(number) {
+    if number == 0 { return none }
+    if Percent.of(number) is some(valid) { return Haze(color, valid) }
+  }
+
+  fail expected("a whole number from 0 to 100", percent)
 }
 
 fn parse_spot(word: Str) -> Spot {

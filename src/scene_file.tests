@@ -10,6 +10,7 @@ const sample = """
   opening circle 50,40 20
   circle -5,0 15 gold
   copy 30,20 75,-4
+  haze gray 20
   """
 
 // What's wrong with a line that follows a good canvas and opening.
@@ -84,6 +85,29 @@ test "a malformed copy line is explained" {
   expect complaint(each("copy", "copy 1,1", "copy 1,1 2,2 3,3")) == "expected copy X,Y X,Y"
   expect complaint("copy 1,1 2") == "expected a point such as 40,25, but found '2'"
   expect complaint("copy 1.5,1 2,2").ends_with("but found '1.5'")
+}
+
+test "a scene may have one haze line, anywhere" {
+  var lines: List<Text> = ["canvas 9 9 red", "opening circle 4,4 2"]
+  expect parse(lines.join("\n")).haze is none
+  percent = each(0, 1, 25, 100)
+  lines.insert(each(0..=2), "haze #f6ead0 {percent}")
+  expect parse(lines.join("\n")).haze
+    == if percent == 0 { none } else { Haze(colors.rgb(246, 234, 208), percent) }
+  expect parse(lines.join("\n") + "\nhaze red {each(0, 25)}") fails Mistake {
+    line: 4,
+    message: "a scene has only one haze",
+  }
+}
+
+test "a malformed haze line is explained" {
+  expect complaint(each("haze", "haze red", "haze red 5 5")) == "expected haze COLOR PERCENT"
+  expect complaint("haze 25 red") == "expected a color such as #c0392b or teal, but found '25'"
+  expect complaint("haze #f008 0") == "expected an opaque color, but found '#f008'"
+  for word in ["101", "-1", "2.5", "25%", "99999999999999999999"] {
+    expect complaint("haze red {word}")
+      == "expected a whole number from 0 to 100, but found '{word}'"
+  }
 }
 
 test "a line of the wrong form is explained" {
