@@ -71,7 +71,7 @@ data Start { place: Place, depth: Int }
 pub fn Endless.color_seen(self, point: Point, zoom: Zoom = 0) -> Color {
   // Twisting and zooming only move points, so the copies cover each other as in a straight poster.
   claim if @untwist(point, zoom) returns some(start) {
-    if is_traced_copy_by_copy(@scene, start.place) {
+    if is_traced_copy_by_copy(@scene, start.place) and @scene.haze_at_center(point) is none {
       if tracing.find(@scene, start.place) returns some(found) {
         is_from_nearest_copy(@scene, start.place, found)
           and front_covers_deeper(@scene, start.place, found.color)
@@ -80,8 +80,9 @@ pub fn Endless.color_seen(self, point: Point, zoom: Zoom = 0) -> Color {
     }
   }
 
-  start = @untwist(point, zoom) else return @scene.drawing.center_color()
-  found = tracing.find(@scene, start.place) else return @scene.drawing.center_color()
+  if @scene.haze_at_center(point) is some(color) { return color }
+  start = @untwist(point, zoom) else return @scene.drawing.ground
+  found = tracing.find(@scene, start.place) else return @scene.drawing.ground
   @scene.drawing.faded(found.color, start.depth + found.depth * whole)
 }
 

@@ -745,3 +745,15 @@ test "with no larger copy in view, a hazy zoom starts from the straight poster" 
     expect drawn("zoom hazy --only 0 --samples 2") == drawn("poster hazy --samples 2")
   })
 }
+
+// At each of these sizes but the first, the middle sample is rounded a little off the center.
+test "the middle pixel has the haze's color, however its position is rounded" with scenarios {
+  command = each("poster hazy", "poster hazy --arms 1", "zoom hazy --only 7")
+  size = each(9, 11, 39)
+  with_tool(() => {
+    write_file("hazy", "{porthole}haze blue 1")
+    expect run_command("{command} -o out --size {size} --samples 1") == CommandResult {}
+    picture = letters("out", size, size)
+    expect picture.lines()[size / 2][size / 2] == 'B' and picture.count("B") == 1
+  })
+}

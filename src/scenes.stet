@@ -55,6 +55,18 @@ pub fn Scene.new(take drawing: Drawing) -> Scene {
   Scene { nesting: copies, drawing }
 }
 
+// A sample that's on the center can be rounded off it, by less than this. Tracing would then stop
+// after a few dozen copies, which is too few for a thin haze to hide.
+const center_rounding = 1e-9
+
+// The haze's color, if this is the point where the copies converge and nothing is drawn over it.
+pub fn Scene.haze_at_center(self, point: Point) -> Color? {
+  haze = try @drawing.haze
+  offset = point - @nesting.center
+  is_center = offset.x.abs() < center_rounding and offset.y.abs() < center_rounding
+  if is_center and @drawing.color_at(point) is none { haze.color } else { none }
+}
+
 // Returns none where the next copy shows through.
 pub fn Drawing.color_at(self, point: Point) -> Color? {
   claim every at in 0..@foreground.size {
@@ -79,9 +91,6 @@ pub fn Drawing.faded(self, drawn: Color, depth: Int) -> Color {
 
   if @haze is some(haze) { haze.fade(drawn, depth) } else { drawn }
 }
-
-// The color of the point where the copies converge, if nothing is drawn over it.
-pub fn Drawing.center_color(self) -> Color { @haze?.color else @ground }
 
 // The radius around the point within which the next copy shows through. It's 0 if it doesn't here.
 pub fn Drawing.clearance(self, point: Point) -> F64 {

@@ -23,13 +23,14 @@ pub fn color_seen(scene: Scene, start: Place) -> Color {
   }
 
   // Haze only changes the color that was found, by the depth of its copy.
-  claim if is_traced_copy_by_copy(scene, start) {
+  claim if scene.haze_at_center(start.point) is none {
     if find(scene, start) returns some(found) {
       result == scene.drawing.faded(found.color, found.depth * whole)
     }
   }
 
-  found = find(scene, start) else return scene.drawing.center_color()
+  if scene.haze_at_center(start.point) is some(color) { return color }
+  found = find(scene, start) else return scene.drawing.ground
   scene.drawing.faded(found.color, found.depth * whole)
 }
 
