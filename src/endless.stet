@@ -68,7 +68,7 @@ pub fn Endless.new(take scene: Scene, arms: Arms) -> Endless {
 // A place to trace from, and the depth in steps of the copy that stands in for the drawing there.
 data Start { place: Place, depth: Int }
 
-pub fn Endless.color_seen(self, point: Point, zoom: Zoom = 0) -> Color {
+pub inline fn Endless.color_seen(self, point: Point, zoom: Zoom = 0) -> Color {
   // Twisting and zooming only move points, so the copies cover each other as in a straight poster.
   claim if @untwist(point, zoom) returns some(start) {
     if is_traced_copy_by_copy(@scene, start.place) and @scene.haze_at_center(point) is none {

@@ -67,8 +67,9 @@ pub fn Scene.haze_at_center(self, point: Point) -> Color? {
   if is_center and @drawing.color_at(point) is none { haze.color } else { none }
 }
 
-// Returns none where the next copy shows through.
-pub fn Drawing.color_at(self, point: Point) -> Color? {
+// Returns none where the next copy shows through. Tracing calls this for each copy of each sample,
+// and is much quicker with it inline.
+pub inline fn Drawing.color_at(self, point: Point) -> Color? {
   claim every at in 0..@foreground.size {
     if is_on_top(@foreground, at, point) { result == @foreground[at].color }
   }

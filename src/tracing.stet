@@ -35,7 +35,7 @@ pub fn color_seen(scene: Scene, start: Place) -> Color {
 }
 
 // What shows at `start`. The center is in the opening of every copy, so none gives it a color.
-pub fn find(scene: Scene, start: Place) -> Found? {
+pub inline fn find(scene: Scene, start: Place) -> Found? {
   claim (result is none)
     == (scene.drawing.color_at(start.point) is none and start.offset == vec2(0.0, 0.0))
   claim if scene.drawing.color_at(start.point) is some(color) {
