@@ -69,6 +69,8 @@ pub fn Endless.new(take scene: Scene, arms: Arms) -> Endless {
 data Start { place: Place, depth: Int }
 
 pub inline fn Endless.color_seen(self, point: Point, zoom: Zoom = 0) -> Color {
+  claim if @scene.haze_at_center(point) is some(color) { result == color }
+
   // Twisting and zooming only move points, so the copies cover each other as in a straight poster.
   claim if @untwist(point, zoom) returns some(start) {
     if is_traced_copy_by_copy(@scene, start.place) and @scene.haze_at_center(point) is none {

@@ -1,5 +1,6 @@
 // A drawing with an opening in it, and what one copy of it shows at each point.
 import colors { Color }
+import vectors { vec2 }
 import ./hazes { Haze }
 import ./nesting { Canvas, Misfit, Nesting, Placement }
 import ./shapes { Bounds, Outline, Point, Shape }
@@ -61,6 +62,17 @@ const center_rounding = 1e-9
 
 // The haze's color, if this is the point where the copies converge and nothing is drawn over it.
 pub fn Scene.haze_at_center(self, point: Point) -> Color? {
+  claim if result is some(color) {
+    @drawing.haze?.color == color
+      and @drawing.color_at(point) is none
+      and (point.x - @nesting.center.x).abs() <= 1e-9
+      and (point.y - @nesting.center.y).abs() <= 1e-9
+  }
+
+  claim if point - @nesting.center == vec2(0.0, 0.0) and @drawing.color_at(point) is none {
+    result == @drawing.haze?.color
+  }
+
   haze = try @drawing.haze
   offset = point - @nesting.center
   is_center = offset.x.abs() < center_rounding and offset.y.abs() < center_rounding
@@ -89,6 +101,7 @@ pub inline fn Drawing.color_at(self, point: Point) -> Color? {
 // A color of the drawing, as it looks at this depth. See `Haze.fade`.
 pub fn Drawing.faded(self, drawn: Color, depth: Int) -> Color {
   claim if @haze is none or depth <= 0 { result == drawn }
+  claim if @haze is some(haze) { result == haze.fade(drawn, depth) }
 
   if @haze is some(haze) { haze.fade(drawn, depth) } else { drawn }
 }

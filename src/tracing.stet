@@ -22,6 +22,10 @@ pub fn color_seen(scene: Scene, start: Place) -> Color {
     scene.drawing.color_at(start.point) == result
   }
 
+  claim if scene.drawing.haze is some(haze) and scene.drawing.color_at(start.point) is none {
+    if start.point - scene.nesting.center == vec2(0.0, 0.0) { result == haze.color }
+  }
+
   // Haze only changes the color that was found, by the depth of its copy.
   claim if scene.haze_at_center(start.point) is none {
     if find(scene, start) returns some(found) {

@@ -59,6 +59,9 @@ pub fn Winding.source(self, seen: Polar, zoom: Zoom) -> Source {
     (seen.reach + @arms * seen.angle - zoom - result.reach) % whole == 0
   }
 
+  // Depth is a whole number of copies, but for what the turn has added and the zoom has taken off.
+  claim (result.depth - @arms * seen.angle + zoom) % whole == 0
+
   reach = (@unwound_reach(seen) - zoom).floor_mod(whole)
   Source {
     reach,
