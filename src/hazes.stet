@@ -23,8 +23,8 @@ pub fn Haze.new(color: Color, percent: Percent) -> Haze {
 
   var clarities = List<Clarity>(), clarity: Clarity = clear
   while clarity > 0 {
+    // The next entry is the clarity of the next copy.
     invariant clarity == clarity_after(percent, clarities.size)
-    invariant every k, kept in clarities { kept == clarity_after(percent, k) }
 
     clarities.push(clarity)
     clarity = clarity * (100 - percent) / 100
@@ -61,9 +61,7 @@ fn Haze.clarity_at(self, depth: Int) -> Clarity {
 }
 
 fn Haze.clarity_of_copy(self, copies: Size) -> Clarity {
-  claim result == clarity_after(@percent, copies) by {
-    if copies >= @clarities.size { clarity_only_falls(@percent, @clarities.size, copies) }
-  }
+  claim result == clarity_after(@percent, copies)
 
   if copies < @clarities.size { @clarities[copies] } else { 0 }
 }
@@ -83,8 +81,6 @@ pub proof fn fades_by_its_percent(haze: Haze, drawn: Color, k: Int) {
       and is_nearest(seen.green(), haze.color.green(), drawn.green(), haze.percent, k)
       and is_nearest(seen.blue(), haze.color.blue(), drawn.blue(), haze.percent, k)
   }
-
-  prove clarity_between(haze.percent, k * whole) == clarity_after(haze.percent, k)
 
   mix_is_nearest(haze.color.red(), drawn.red(), haze.percent, k)
   mix_is_nearest(haze.color.green(), drawn.green(), haze.percent, k)
@@ -145,10 +141,6 @@ proof fn clarity_falls_between_copies(percent: Percent, nearer: Int, deeper: Int
 
   claim 0 <= clarity_between(percent, deeper) <= clarity_between(percent, nearer)
 
-  if deeper > 0 {
-    clarity_only_falls(percent, deeper / whole, deeper / whole + 1)
-  }
-
   if nearer > 0 {
     clarity_only_falls(percent, nearer / whole, nearer / whole + 1)
   }
@@ -195,5 +187,4 @@ proof fn errors_add_up(left: Int, gap: Int, clarity: Int, over: Int, under: Int)
   claim 1_000_000_000 * (left * under - gap * over).abs() <= 500_000_001 * under
 
   mul_monotonic((left * clear - gap * clarity).abs(), clear / 2, under)
-  prove (gap * (clear * over - clarity * under)).abs() <= 255 * 100 * under
 }

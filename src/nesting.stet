@@ -81,6 +81,7 @@ pub fn fit(canvas: Canvas, opening: Bounds) -> Nesting {
     Scale { across: height, down: 0, under: canvas.height }
   }
 
+  // The larger of the two scales covers the opening both ways.
   proof large_enough_covers(scale, canvas.width, opening.left, opening.right)
   proof large_enough_covers(scale, canvas.height, opening.top, opening.bottom)
   about(

@@ -79,8 +79,10 @@ fn find_through_opening(scene: Scene, start: Place) -> Found {
 
   var offset = start.offset, depth = 0
   loop {
-    // The walk has reached copy `depth`, and every copy so far has let the next show through.
+    // The walk has reached copy `depth`.
     invariant identical(offset, offset_in_copy(scene, start, depth))
+
+    // Every copy so far has let the next show through.
     invariant is_in_view(scene, start, depth + 1)
 
     offset = scene.nesting.enlarge(offset)
