@@ -46,6 +46,20 @@ draw_placed '500000,500000 500000,499999' 0 -3 1000 # The smallest
 draw_placed '995000,995000 5000,995000' 0 -1000 1   # Upside down
 draw_placed '172207,87236 912764,172207' 55         # The tilts fall only just short of a full turn.
 
+# The thinnest and the thickest haze, over the most copies and the fewest.
+for scene in barely pinhole placed; do
+  for percent in 1 100; do
+    { cat $scene; echo "haze navy $percent"; } > hazy
+    for arms in 0 -1000 55; do
+      timeout 60 "$PROGRAM" poster hazy -o out.ppm --size 101 --arms $arms
+      expect_size out.ppm $((15 + 101 * 101 * 3))
+      "$PROGRAM" zoom hazy -o first.ppm --size 51 --arms $arms --frames 1000000 --only 0
+      "$PROGRAM" zoom hazy -o again.ppm --size 51 --arms $arms --frames 1000000 --only 1000000
+      cmp first.ppm again.ppm
+    done
+  done
+done
+
 # These copies converge 140 canvases away.
 { cat barely; echo 'copy -1000000,-1000000 -10000,-1000000'; } > far
 timeout 60 "$PROGRAM" poster far -o out.ppm --size 200
