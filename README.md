@@ -55,6 +55,7 @@ nearly 99%, if an edge all but touches the point where the copies converge.
 - `front` before a shape and its color puts it in front of the opening.
 - `copy X,Y X,Y` may come once, anywhere, to place the copy. Without it, the copy is upright, and
   just large enough to cover the opening.
+- `haze COLOR PERCENT` may come once, anywhere, to fade the copies into the distance.
 
 A spiral or a zoom needs a clear view of the point where the copies converge, so keep that point
 inside the opening, and front shapes off it. `measure` says where it is. If the opening reaches an
@@ -94,6 +95,30 @@ above -180 degrees and up to 180. A spiral is refused if its arms times the tilt
 or more, with their signs. So the gallery can have up to 30 arms that wind clockwise, and any number
 that wind the other way.
 
+## Fading into the distance
+
+A `haze` line fades the far rooms into mist, darkness or lamplight. The percentage is a whole number
+from 0 to 100, and each copy is that much nearer to the haze's color than the copy around it.
+
+    // A porthole that looks into lamplight.
+    canvas 400 400 midnightblue
+    circle 200,200 140 gold
+    opening circle 200,200 120
+    haze #f6ead0 25
+
+Your own drawing keeps its exact colors. The first copy keeps 75% of them, the second about 56%, and
+so on. A copy fades as a whole, with its shapes, its front shapes and its canvas color. In a straight
+poster, each red, green and blue number of copy k is rounded from
+
+    haze + (color - haze) × (1 - PERCENT / 100)^k
+
+At 0, nothing changes. At 100, a straight poster's opening is plain haze, behind your front shapes.
+Above 0, the point where the copies converge has the haze's color, unless something is drawn over it.
+
+Spirals and zooms fade by as much from one copy to the next. A spiral's copies run into each other,
+so its haze thickens gradually as an arm winds inward. In a zoom, each copy clears gradually as it
+nears, so the loop still closes. Copies larger than your drawing have its exact colors.
+
 ## What's proved
 
 Each of these is about the function that does the job, on the calls that return.
@@ -114,14 +139,19 @@ Each of these is about the function that does the job, on the calls that return.
   copy's front shapes cover all the deeper copies. This is proved for every placed copy, and for any
   other that's at most 95% of the size, at every point but the one where they converge. A point's
   place in each copy is worked out in floats, and the proof takes that step as given.
+- With haze, those same points have that copy's color, faded by that copy's depth. Your own drawing
+  keeps its exact colors. The point where the copies converge has the haze's color if nothing is
+  drawn over it, and no point over a billionth of a unit from it, across or down, is taken for it.
+- Fading gives the formula's value for each whole depth, to within a half and a billionth. At any
+  two depths, whole or not, the deeper color is at least as near to the haze's in each channel.
 - A spiral or a zoom is only made if the point of convergence is in the opening, with no front shape
   over it. Each other point is moved to a place in the drawing, and from there inward the copies
   cover each other as in a straight poster, with the same limits.
 - In the spiral's whole-number coordinates, at any tilt, one turn crosses exactly as many copies as
-  there are arms, and comes back to the same place in the drawing.
+  there are arms, and comes back to the same place in the drawing, at the same depth in the haze.
 - At any tilt, the frame after a loop's last has the same color as the first at every point. From
   one frame to the next, the zoom advances by an equal share of a copy, to within 2^-32 of one, and
-  changes nothing else in those coordinates.
+  leaves the angle in those coordinates as it was.
 - A picture's longer side is the size asked for. Its other side is in proportion, to the nearest
   pixel, and is at least one.
 - If the scene is refused or can't be read, no file is written. A picture is only saved under a name
@@ -135,6 +165,11 @@ Each of these is about the function that does the job, on the calls that return.
 - That tracing ends, so that the opening is filled. That it misses nothing when a copy with no
   `copy` line is over 95% of the size, where it leaps over those that are clear. Its time there is
   compared with that at 95%.
+- That those leaps count the copies that they pass over, for the haze.
+- That every faded color is exactly the nearest, at every percentage and whole depth. That a sample
+  which is rounded off the point of convergence still gets the haze's color.
+- Which depth each point of a spiral or a zoom has, and so that each copy is one step hazier than the
+  last, and clears with no jump. It's compared with painting the copies and fading each.
 - The step in floats from one copy to the next. It's tested to take a placed copy's four corners to
   the canvas's, and compared with painting the copies.
 - That rounding doesn't show. On the largest canvas, a dot in a spiral or a zoom is in its place to
