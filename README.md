@@ -106,9 +106,9 @@ from 0 to 100, and each copy is that much nearer to the haze's color than the co
     opening circle 200,200 120
     haze #f6ead0 25
 
-Your own drawing keeps its exact colors. The first copy keeps 75% of them, the second about 56%, and
-so on. A copy fades as a whole, with its shapes, its front shapes and its canvas color. In a straight
-poster, each red, green and blue number of copy k is rounded from
+In a straight poster, your own drawing keeps its exact colors. The first copy keeps 75% of them, the
+second about 56%, and so on. A copy fades as a whole, with its shapes, its front shapes and its
+canvas color. Each red, green and blue number of copy k is rounded from
 
     haze + (color - haze) × (1 - PERCENT / 100)^k
 
@@ -116,79 +116,100 @@ At 0, nothing changes. At 100, a straight poster's opening is plain haze, behind
 Above 0, the point where the copies converge has the haze's color, unless something is drawn over it.
 
 Spirals and zooms fade by as much from one copy to the next. A spiral's copies run into each other,
-so its haze thickens gradually as an arm winds inward. In a zoom, each copy clears gradually as it
-nears, so the loop still closes. Copies larger than your drawing have its exact colors.
+so its haze thickens gradually as an arm winds inward, and tints part of your own drawing too. In a
+zoom, each copy clears gradually as it nears, so the loop still closes. Copies larger than your
+drawing have its exact colors.
 
 ## What's proved
 
-Each of these is about the function that does the job, on the calls that return.
+The proofs start from a scene that has been read, and stop at the color of each point, before points
+are smoothed into pixels. They don't show that a run finishes. "The center" is the point where the
+copies converge.
 
-- An opening whose outline isn't both narrower and shorter than the canvas is refused. So is a
-  `copy` line whose points are the same, or over 99% of the width apart. Any other scene whose
-  opening lies within the canvas is accepted.
-- The box that's kept for a shape is the smallest one around its outline.
-- Without a `copy` line, the copy is upright, covers the opening's box, is no larger than it needs
-  to be, and converges on a point of the box.
-- With one, in exact arithmetic, the canvas's top corners land on its two points, and a square in
-  the drawing is a smaller square in the copy, and isn't mirrored.
-- The floats that tracing uses for the point of convergence, and to undo one copy's shrinking and
-  tilt, are right to 14 digits.
-- At each point of a straight poster, the outermost copy's topmost front shape there is what shows,
-  and outside the opening the drawing is unchanged.
-- At any depth, a straight poster shows the nearest copy that has something at that point. So a
-  copy's front shapes cover all the deeper copies. This is proved for every placed copy, and for any
-  other that's at most 95% of the size, at every point but the one where they converge. A point's
-  place in each copy is worked out in floats, and the proof takes that step as given.
-- With haze, those same points have that copy's color, faded by that copy's depth. Your own drawing
-  keeps its exact colors. The point where the copies converge has the haze's color if nothing is
-  drawn over it, and no point over a billionth of a unit from it, across or down, is taken for it.
-- Fading gives the formula's value for each whole depth, to within a half and a billionth. At any
-  two depths, whole or not, the deeper color is at least as near to the haze's in each channel.
-- A spiral or a zoom is only made if the point of convergence is in the opening, with no front shape
-  over it. Each other point is moved to a place in the drawing, and from there inward the copies
-  cover each other as in a straight poster, with the same limits.
-- In the spiral's whole-number coordinates, at any tilt, one turn crosses exactly as many copies as
-  there are arms, and comes back to the same place in the drawing, at the same depth in the haze.
-- At any tilt, the frame after a loop's last has the same color as the first at every point. From
-  one frame to the next, the zoom advances by an equal share of a copy, to within 2^-32 of one, and
-  leaves the angle in those coordinates as it was.
-- A picture's longer side is the size asked for. Its other side is in proportion, to the nearest
-  pixel, and is at least one.
-- If the scene is refused or can't be read, no file is written. A picture is only saved under a name
-  that the system has said isn't the scene's file. The same is asked of standard output before a
-  picture or a measurement is printed. But a shell's `>` empties a file before `hotel` starts.
+The opening and the copy:
+
+- An opening that isn't both narrower and shorter than the canvas is refused. So is a `copy` line
+  whose points are the same, or over 99% of the width apart. Any other scene whose opening lies
+  within the canvas is accepted.
+- Without a `copy` line, the copy is upright, and just large enough to cover the smallest box around
+  the opening. The center is in that box or on its edge.
+- With one, the copy's top corners land on its two points. The copy is smaller than the scene, and
+  is never stretched or mirrored.
+- Those two rules are proved in exact arithmetic. A straight poster is drawn with a rounded center,
+  size and tilt, which are right to 14 digits.
+
+A straight poster:
+
+- Your front shapes cover everything behind them. Outside the opening, your drawing is unchanged.
+  With haze too, it keeps its exact colors.
+- Each point shows the nearest copy that has something there, so a copy's front shapes cover all the
+  deeper copies. Haze only fades that color, by that copy's depth. This rule leaves out the center,
+  and a copy that's over 95% of the size with no `copy` line.
+
+Haze:
+
+- Copy k of a straight poster has the formula's color, to within a half and a billionth.
+- Going deeper never takes a color further from the haze's, in red, green or blue.
+- In any picture with haze, the center has the haze's color, unless something is drawn over it. No
+  point counts as the center if it's over a billionth of a unit from it, across or down.
+
+Spirals and zooms:
+
+- One is only made if the center is in the opening, with no front shape over it.
+- The frame after a loop's last has the same color as the first at every point, at any tilt, and
+  with or without haze.
+
+These three rules are proved only in part. The step that joins each of them to the picture is only
+tested, with or without a tilt.
+
+- A spiral has its arms and no seam. What's proved is the counting: one turn crosses as many copies
+  as there are arms, and comes back to the same place, at the same depth in the haze.
+- A zoom never jumps. What's proved is the counting: a loop goes one copy deep, and each frame goes
+  an equal share of the way, to within 2^-32 of a copy.
+- Front shapes cover the deeper copies. Each point is moved to a place in the drawing. What's proved
+  is that from that place inward, the nearest copy shows, with the same limits as in a straight
+  poster.
+
+Sizes and files:
+
+- The size that's chosen for a picture has the longer side that you asked for. Its other side is in
+  proportion, to the nearest pixel, and is at least one.
+- If the scene is refused or can't be read, no file is written.
+- A picture is only saved under a name that the system has said isn't the scene's file. That can't
+  protect a scene that you pipe in, or one that a shell's `>` empties before `hotel` starts.
 
 ## What's only tested
 
-- Reading a scene, and deciding which points a shape holds, including the even-odd rule. The proofs
-  about front shapes take that as given.
-- That tracing ends, so that the opening is filled. That it misses nothing when a copy with no
-  `copy` line is over 95% of the size, where it leaps over those that are clear. Its time there is
+- Reading a scene, and deciding which points a shape holds, including the even-odd rule.
+- That tracing ends, so that the opening is filled.
+- Finding a point's place in the next copy, which the rules about the nearest copy take as given.
+  It's tested to take a placed copy's four corners to the canvas's, and compared with painting the
+  copies.
+- Copies over 95% of the size with no `copy` line, where tracing leaps over those that are clear.
+  It's tested to miss nothing, and to count the copies that it passes, for the haze. Its time is
   compared with that at 95%.
-- That those leaps count the copies that they pass over, for the haze.
-- That every faded color is exactly the nearest, at every percentage and whole depth. That a sample
-  which is rounded off the point of convergence still gets the haze's color.
-- Which depth each point of a spiral or a zoom has, and so that each copy is one step hazier than the
-  last, and clears with no jump. It's compared with painting the copies and fading each.
-- The step in floats from one copy to the next. It's tested to take a placed copy's four corners to
-  the canvas's, and compared with painting the copies.
-- That rounding doesn't show. On the largest canvas, a dot in a spiral or a zoom is in its place to
-  a hundredth of a unit.
+- That a spiral's picture has its arms and no seam, and keeps its angles. That a zoom's picture
+  moves steadily inward, and undoes an equal share of the tilt in each frame.
 - Moving a point of a spiral or a zoom to its place in the drawing, and that the larger copies have
   nothing at that place. It's compared with painting the copies one over another and taking a
   complex power, and the twist with that of Escher's *Print Gallery*.
-- That those whole-number coordinates follow a tilt. So it's only tested that a tilted spiral's
-  picture joins up and keeps its angles, and that each frame of a zoom undoes its share of the tilt.
+- Which depth each point of a spiral or a zoom has, and so that each copy is one step hazier than the
+  last, and clears with no jump. It's compared with painting the copies and fading each.
+- That every faded color is exactly the nearest, at every percentage and whole depth. That a sample
+  which is rounded off the center still gets the haze's color.
+- That rounding doesn't show. On the largest canvas, a dot in a spiral or a zoom is in its place to
+  a hundredth of a unit.
 - Which spirals a tilt forbids. That's decided in whole numbers, and tested on exact ties and on the
   nearest misses that a scene can hold.
-- That any other scene whose point of convergence is in plain view is accepted for a spiral or a
-  zoom.
+- That any other scene whose center is in plain view is accepted for a spiral or a zoom.
 - That the commands pass their options on, and what `measure` prints. The tests read the files that
   are written. They count a spiral's arms and their direction, follow a zoom inward, count the
   shades that the samples give, and compare every pixel with painting the copies.
 - Making pixels from points, which frames are written, and that the looped frame's bytes are equal.
-- That a wrong command line leaves the old picture, that a run that's killed or can't finish writing
-  leaves the old one or the whole new one, and that a link to the scene is recognized as the scene.
+- That a link to the scene is recognized as the scene, and that nothing is printed into the scene's
+  file, as with `>>`.
+- That a wrong command line leaves the old picture, and that a run that's killed or can't finish
+  writing leaves the old one or the whole new one.
 
 ## What's checked as it runs
 
