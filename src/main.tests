@@ -757,3 +757,24 @@ test "the middle pixel has the haze's color, however its position is rounded" wi
     expect picture.lines()[size / 2][size / 2] == 'B' and picture.count("B") == 1
   })
 }
+
+// Checks that a scene whose shapes are all #4c4c4c gives this many images of just that color.
+fn check_plain(scene: Str, command: Str, width: Int, height: Int, count: Int = 1) {
+  image = "P6\n{width} {height}\n255\n" + "L".repeat(3 * width * height)
+  with_tool(() => {
+    write_file("plain", scene)
+    expect run_command("{command} plain -o - --size {width}")
+      == CommandResult { stdout: image.repeat(count) }
+  })
+}
+
+test "a zoom has no specks where two triangles meet one side of a third" with scenarios {
+  scene = """
+    canvas 1000 1000 #2e2e2e
+    polygon 0,0 1000,0 1000,1000 #4c4c4c
+    polygon 0,0 800,800 0,1000 #4c4c4c
+    polygon 800,800 1000,1000 0,1000 #4c4c4c
+    opening circle 500,500 80
+    """
+  check_plain(scene, "zoom --frames 4", 14, 14, count: 4)
+}
