@@ -40,6 +40,53 @@ test "two triangles that share a side leave no gap and don't overlap" {
   expect upper.contains(point) != lower.contains(point)
 }
 
+type Stride = Int where 1 <= it <= 30_000
+
+// Four triangles, of any sizes, fill the corners between two lines that cross at `hub`. So each
+// meets its neighbors along just a part of its side.
+test "polygons that meet along any part of a line leave no gap and don't overlap" (
+  hub: (i16, i16),
+  lines: [(Small, Small); 2],
+  strides: [(Stride, Stride); 4],
+) {
+  rays = [lines[0], lines[1], (-lines[0].0, -lines[0].1), (-lines[1].0, -lines[1].1)]
+  (x, y) = (Int(hub.0) * each(0, 1, 24), Int(hub.1) * each(0, 1, 24))
+  var triangles = List<Shape>()
+  for i, (first, second) in strides {
+    (from, to) = (rays[i], rays[(i + 1) % 4])
+    ends = [(x + from.0 * first, y + from.1 * first), (x + to.0 * second, y + to.1 * second)]
+    triangles.push(polygon_of([(x, y), ends[0], ends[1]]) else return)
+  }
+
+  for (across, down) in rays {
+    for step in 0..49 {
+      point = vec2(F64(x), F64(y)) + vec2(F64(across), F64(down)) * (F64(step) / 49.0)
+      expect triangles.count(triangle => triangle.contains(point)) == 1
+    }
+  }
+}
+
+// Every edge passes through the hub, and the shapes cover all that's around it.
+test "nor is there a gap where circles meet at one point, alone or with a polygon" (
+  hub: (i16, i16),
+  unit: Stride,
+) {
+  (x, y) = (Int(hub.0), Int(hub.1))
+  flip = unit * each(1, -1)
+  spots = [(3, 4), (3, -4), (-5, 0), (0, 9), (0, -9)].map(((across, down)) => {
+    Spot { x: x + across * flip, y: y + down * flip }
+  })
+
+  third = each(circle(spots[2], 5 * unit), polygon(copy spots[2..]) else panic("it has an area"))
+  cover = [circle(spots[0], 5 * unit), circle(spots[1], 5 * unit), third]
+  for radius in [0.0, 1e-15, 1e-13, 1e-11, 1e-9] {
+    for i in 0..20 {
+      point = vec2(F64(x), F64(y)) + vec2(F64(i).cos(), F64(i).sin()) * radius
+      expect cover.any(shape => shape.contains(point))
+    }
+  }
+}
+
 // A side is at most 12 across and 12 down, so none passes through a point at these fractions.
 const off_every_side = vec2(0.5 + 1.0 / 1024.0, 0.5 + 25.0 / 1024.0)
 
