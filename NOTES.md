@@ -34,6 +34,8 @@
   drawn.
 - That point itself has the canvas's color, or the haze's if that's above 0, unless something is
   drawn over it. With haze, a sample counts as that point if it's within a billionth of a unit.
+- A point on a shape's edge goes with what's just to its right in the drawing, or just below it if
+  the edge is level.
 - A polygon that crosses itself is filled by the even-odd rule. One whose corners are all in line is
   refused, and so is a rect with no width or height. An opening that doubles back over all its own
   sides is accepted, and its straight poster has no copies.

@@ -1,4 +1,5 @@
 // The shapes that a scene is drawn with. x grows to the right, and y grows downward.
+import hint
 import vectors { Vec2, vec2 }
 
 // A drawing is in whole units, so that its opening can be fitted exactly. The range keeps every
@@ -77,12 +78,14 @@ fn are_in_line(corners: [Spot]) -> Bool {
   corners.all(c => (b.x - a.x) * (c.y - a.y) == (b.y - a.y) * (c.x - a.x))
 }
 
-// A shape has its top and left edges but not the others, so shapes that share an edge leave no gap.
-pub fn Shape.contains(self, point: Point) -> Bool {
+// A point on an edge goes with what's just to its right, or just below it if the edge is level.
+// Near an edge, every shape rounds the point alike and then decides exactly. So shapes leave no
+// gap, however they meet.
+pub inline fn Shape.contains(self, point: Point) -> Bool {
   if not @bounds.contains(point) { return false }
   match @outline {
     :polygon(corners) => is_inside_polygon(corners, point)
-    :circle(center, radius) => (point - center.point()).length_squared() < F64(radius * radius)
+    :circle(center, radius) => is_inside_circle(center, radius, point)
   }
 }
 
@@ -99,20 +102,53 @@ fn Bounds.gap(self, point: Point) -> F64 {
 
 // The even-odd rule: a point is inside if an odd number of sides pass to its right.
 fn is_inside_polygon(corners: Corners, point: Point) -> Bool {
-  var is_inside = false, previous = corners[corners.size - 1].point()
-  for corner in corners {
-    next = corner.point()
-
-    // Each side is measured from its top, so that two shapes that share it round alike.
-    (top, bottom) = if previous.y < next.y { (previous, next) } else { (next, previous) }
-    if top.y <= point.y < bottom.y and (bottom - top).cross(point - top) > 0.0 {
-      is_inside = not is_inside
+  var is_inside = false, previous = corners[corners.size - 1]
+  for next in corners {
+    if (F64(previous.y) <= point.y) != (F64(next.y) <= point.y) {
+      (top, bottom) = if previous.y < next.y { (previous, next) } else { (next, previous) }
+      if is_left_of_side(top, bottom, point) { is_inside = not is_inside }
     }
 
     previous = next
   }
 
   is_inside
+}
+
+// Floats are quicker, so they decide where they can. Within a shape's box, the products below are
+// at most 4e12, and all their rounding comes to much less than this.
+const doubt = 0.01
+
+fn is_left_of_side(top: Spot, bottom: Spot, point: Point) -> Bool {
+  rough = (bottom.point() - top.point()).cross(point - top.point())
+  if rough.abs() > doubt { return rough > 0.0 }
+
+  hint.cold_path()
+  (across, down) = grains_from(top, point)
+  down * (bottom.x - top.x) > across * (bottom.y - top.y)
+}
+
+fn is_inside_circle(center: Spot, radius: Length, point: Point) -> Bool {
+  rough = F64(radius * radius) - (point - center.point()).length_squared()
+  if rough.abs() > doubt { return rough > 0.0 }
+
+  hint.cold_path()
+  (across, down) = grains_from(center, point)
+  reach = i128(radius * grains_per_unit)
+  room = reach * reach - across * across - down * down
+  room > 0 or (room == 0 and across < 0)
+}
+
+const grains_per_unit = 1 << 40
+
+// The point's offset from the spot, in whole grains.
+fn grains_from(spot: Spot, point: Point) -> (i128, i128) {
+  (grains(point.x) - spot.x * grains_per_unit, grains(point.y) - spot.y * grains_per_unit)
+}
+
+// Rounding down keeps a point on its own side of every whole number, and so of each shape's box.
+fn grains(position: F64) -> Int {
+  (position * F64(grains_per_unit)).floor().to_int() else panic("the point is in a shape's box")
 }
 
 // How far the point is from the outline, whether it's inside or outside. If even the shape's box is

@@ -66,8 +66,24 @@ test "polygons that meet along any part of a line leave no gap and don't overlap
   }
 }
 
+test "nor do the largest, whose sides are rounded the most" {
+  start = (-999_999, -777_777)
+  end = (999_999, 777_777)
+  split = each(-110_001, 12_345, 100_003)
+  joint = (9 * split, 7 * split)
+  triangles = [
+    [start, end, (999_999, 0)],
+    [start, joint, (0, 999_999)],
+    [joint, end, (0, 999_999)],
+  ].map(corners => polygon_of(corners) else panic("it has an area"))
+  for step in -996..997 {
+    point = vec2(F64(end.0), F64(end.1)) * (F64(step) / 997.0)
+    expect triangles.count(triangle => triangle.contains(point)) == 1
+  }
+}
+
 // Every edge passes through the hub, and the shapes cover all that's around it.
-test "nor is there a gap where circles meet at one point, alone or with a polygon" (
+test "circles that meet at one point leave no gap, alone or with a polygon" (
   hub: (i16, i16),
   unit: Stride,
 ) {
