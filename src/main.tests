@@ -778,3 +778,9 @@ test "a zoom has no specks where two triangles meet one side of a third" with sc
     """
   check_plain(scene, "zoom --frames 4", 14, 14, count: 4)
 }
+
+test "there's no speck where the copies converge" with scenarios {
+  scene = "canvas 100 100 #2e2e2e\nrect 0,0 100,100 #4c4c4c\nopening circle 50,50 30"
+  size = each(9, 101)
+  check_plain(scene, each("poster", "poster --arms 1", "zoom --only 7"), size, size)
+}
