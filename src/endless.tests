@@ -400,3 +400,19 @@ test "the center of a hazy spiral or zoom has the haze's color" {
   endless = Endless(model.hazy(scene_of(bare), 1), each(0, 2))
   expect endless.color_seen(vec2(50.0, 50.0), zoom_at(each(0..=3), 3)) == model.mist
 }
+
+test "without haze, it has the color beside it, however it's rounded" (
+  sketch: Sketch,
+  placing: Placing,
+  arms: FewArms,
+) {
+  fitted = Sketch { ..sketch, opening: :disc(30, 20, 15) }.scene() else panic("the opening fits")
+  scene = each(some(fitted), model.placed(fitted, placing, 0.1)) else return
+  endless = Endless(scene, arms) catch _ { return }
+  for frame in 0..3 {
+    beside = endless.color_seen(scene.nesting.center + vec2(1e-6, 0.0), zoom_at(frame, 3))
+    for point in model.center_samples(scene) {
+      expect endless.color_seen(point, zoom_at(frame, 3)) == beside
+    }
+  }
+}

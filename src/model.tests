@@ -121,6 +121,13 @@ pub fn probes(scene: Scene) -> List<Point> {
   })
 }
 
+// The point where the copies converge, and where rounding might put a sample that's on it.
+pub fn center_samples(scene: Scene) -> List<Point> {
+  [(0.0, 0.0), (-1e-14, 0.0), (3e-12, 2e-12), (-2e-10, -5e-10)].map(((x, y)) => {
+    scene.nesting.center + vec2(x, y)
+  })
+}
+
 // Paints copies from the deepest outward, as a person would: each one's backdrop everywhere but in
 // its opening, and then its foreground. Copy 0 is the drawing, and copy -1 is the one around it.
 pub fn paint(scene: Scene, point: Point, outermost: Int, deepest: Int) -> Color? {

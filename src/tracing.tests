@@ -32,6 +32,19 @@ test "the point where the copies converge has the ground's color" {
   expect seen_at(scene_of(room), vec2(40.0, 40.0)) == white
 }
 
+test "however it's rounded, the center has the color beside it, unless it's drawn over" (
+  sketch: Sketch,
+  placing: Placing,
+) {
+  opening = each(sketch.opening, Figure.disc(30, 20, 15))
+  fitted = Sketch { ..sketch, opening }.scene() else return
+  scene = each(some(fitted), model.placed(fitted, placing, 0.2)) else return
+  beside = seen_at(scene, scene.nesting.center + vec2(1e-6, 0.0))
+  for point in model.center_samples(scene) {
+    expect seen_at(scene, point) == (scene.drawing.color_at(point) else beside)
+  }
+}
+
 fn check_against_painting(scene: Scene) {
   for point in model.probes(scene) {
     expect model.paint(scene, point, 0, model.depth(scene)) == seen_at(scene, point)
