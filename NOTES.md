@@ -32,8 +32,7 @@
 - The point of convergence is hidden if it's behind a front shape, or on or past the opening's edge.
   It counts as on an edge if it's within a ten-millionth of a unit. A straight poster is still
   drawn.
-- That point itself has the canvas's color, or the haze's if that's above 0, unless something is
-  drawn over it. With haze, a sample counts as that point if it's within a billionth of a unit.
+- A sample counts as that point if it's within a billionth of a unit of it, across and down.
 - A point on a shape's edge goes with what's just to its right in the drawing, or just below it if
   the edge is level.
 - A polygon that crosses itself is filled by the even-odd rule. One whose corners are all in line is

@@ -61,6 +61,9 @@ A spiral or a zoom needs a clear view of the point where the copies converge, so
 inside the opening, and front shapes off it. `measure` says where it is. If the opening reaches an
 edge of the canvas, place the copy yourself.
 
+Without haze, and with nothing drawn over it, that point takes the color that the picture has a
+millionth of a unit to its right.
+
 ## Placing and tilting the copy
 
 The two points of a `copy` line are where the canvas's top left and top right corners land in the

@@ -72,9 +72,9 @@ pub inline fn Endless.color_seen(self, point: Point, zoom: Zoom = 0) -> Color {
   claim if @scene.haze_at_center(point) is some(color) { result == color }
 
   // Twisting and zooming only move points, so the copies cover each other as in a straight poster.
-  claim if @untwist(point, zoom) returns some(start) {
+  claim if @untwist(@scene.off_center(point), zoom) returns start {
     if is_traced_copy_by_copy(@scene, start.place) and @scene.haze_at_center(point) is none {
-      if tracing.find(@scene, start.place) returns some(found) {
+      if tracing.find(@scene, start.place) returns found {
         is_from_nearest_copy(@scene, start.place, found)
           and front_covers_deeper(@scene, start.place, found.color)
           and result == @scene.drawing.faded(found.color, start.depth + found.depth * whole)
@@ -83,18 +83,14 @@ pub inline fn Endless.color_seen(self, point: Point, zoom: Zoom = 0) -> Color {
   }
 
   if @scene.haze_at_center(point) is some(color) { return color }
-  start = @untwist(point, zoom) else return @scene.drawing.ground
-  found = tracing.find(@scene, start.place) else return @scene.drawing.ground
+  start = @untwist(@scene.off_center(point), zoom)
+  found = tracing.find(@scene, start.place)
   @scene.drawing.faded(found.color, start.depth + found.depth * whole)
 }
 
-// A place where the straight poster has what's seen at this point. The center has none.
-fn Endless.untwist(self, point: Point, zoom: Zoom) -> Start? {
-  claim (result is none) == (point - @scene.nesting.center == vec2(0.0, 0.0))
-
-  offset = point - @scene.nesting.center
-  if offset == vec2(0.0, 0.0) { return none }
-  source = @winding.source(@polar(offset), zoom)
+// A place where the straight poster has what's seen at this point, which isn't the center.
+fn Endless.untwist(self, point: Point, zoom: Zoom) -> Start {
+  source = @winding.source(@polar(point - @scene.nesting.center), zoom)
   Start { place: @place_of(source), depth: source.depth - @clear_copies * whole }
 }
 

@@ -115,7 +115,7 @@ test "each frame is the first one, magnified and turned about the center" {
 fn check_larger_copies_are_clear(endless: Endless) {
   center = endless.scene.nesting.center
   for i, point in model.probes(endless.scene) {
-    place = endless.untwist(point, zoom_at(i % 7, 7))?.place else panic("no probe is at the center")
+    place = endless.untwist(point, zoom_at(i % 7, 7)).place
     for level in 1..6 {
       in_larger = center + model.deeper(endless.scene, place.offset, F64(level))
       expect endless.scene.drawing.color_at(in_larger) is none
@@ -281,7 +281,7 @@ test "at any tilt, a spiral keeps its anchor, and turns a small square there by 
 
 // Whether a frame's point is traced from this offset, or from the same place in another copy.
 fn is_same_place(endless: Endless, shown: Point, zoom: Zoom, offset: Point, error: F64) -> Bool {
-  place = endless.untwist(shown, zoom)?.place else panic("it isn't the center")
+  place = endless.untwist(shown, zoom).place
   copies = ((place.offset.length() / offset.length()).ln() / endless.winding.log_growth).round()
   (model.deeper(endless.scene, place.offset, copies) - offset).length() < error
 }
@@ -291,7 +291,7 @@ test "each step of a loop undoes an equal share of the size and the tilt, with n
   endless = Endless(each_tilted_study(), each(0, 1, -2))
   frame = each(0..7)
   for point in model.probes(endless.scene) {
-    place = endless.untwist(point, zoom_at(frame, 7))?.place else panic("no probe is at the center")
+    place = endless.untwist(point, zoom_at(frame, 7)).place
     next = model.deeper(endless.scene, place.offset, 1.0 / 7.0)
     expect is_same_place(endless, point, zoom_at((frame + 1) % 7, 7), next, 1e-6)
   }

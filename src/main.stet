@@ -102,7 +102,7 @@ fn poster(file: cli.File, options: Poster) {
     if spiral is some(endless) {
       grid.write_ppm(point => endless.color_seen(point), add)
     } else {
-      grid.write_ppm(point => tracing.color_seen(scene, scene.nesting.place_at(point)), add)
+      grid.write_ppm(point => tracing.color_seen(scene, point), add)
     }
   })
 }

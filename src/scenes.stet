@@ -56,9 +56,23 @@ pub fn Scene.new(take drawing: Drawing) -> Scene {
   Scene { nesting: copies, drawing }
 }
 
-// A sample that's on the center can be rounded off it, by less than this. Tracing would then stop
-// after a few dozen copies, which is too few for a thin haze to hide.
+// A sample that's on the center can be rounded off it, by less than this. Tracing would then give
+// it a color by chance, from a copy that's too near for a thin haze to hide.
 const center_rounding = 1e-9
+
+// Whether this is the point where the copies converge, with nothing drawn over it.
+fn Scene.is_bare_center(self, point: Point) -> Bool {
+  offset = point - @nesting.center
+  offset.x.abs() < center_rounding
+    and offset.y.abs() < center_rounding
+    and @drawing.color_at(point) is none
+}
+
+// The point to trace for this one. The center is in the opening of every copy, so none gives it a
+// color, and it takes that of a point beside it.
+pub fn Scene.off_center(self, point: Point) -> Point {
+  if @is_bare_center(point) { @nesting.center + vec2(1e-6, 0.0) } else { point }
+}
 
 // The haze's color, if this is the point where the copies converge and nothing is drawn over it.
 pub fn Scene.haze_at_center(self, point: Point) -> Color? {
@@ -74,9 +88,7 @@ pub fn Scene.haze_at_center(self, point: Point) -> Color? {
   }
 
   haze = try @drawing.haze
-  offset = point - @nesting.center
-  is_center = offset.x.abs() < center_rounding and offset.y.abs() < center_rounding
-  if is_center and @drawing.color_at(point) is none { haze.color } else { none }
+  if @is_bare_center(point) { haze.color } else { none }
 }
 
 // Returns none where the next copy shows through. Tracing calls this for each copy of each sample,

@@ -9,54 +9,46 @@ import ./winding { whole }
 // A color as it was drawn, and the copy that it was found in. The drawing itself is copy 0.
 pub data Found { color: Color, depth: Int }
 
-// The color at `start`, when the drawing is the outermost copy.
-pub fn color_seen(scene: Scene, start: Place) -> Color {
+// The color at this point, when the drawing is the outermost copy.
+pub fn color_seen(scene: Scene, point: Point) -> Color {
   claim every at in 0..scene.drawing.foreground.size {
-    if is_on_top(scene.drawing.foreground, at, start.point) {
+    if is_on_top(scene.drawing.foreground, at, point) {
       result == scene.drawing.foreground[at].color
     }
   }
 
   // Only the opening is changed.
-  claim if not scene.drawing.opening.contains(start.point) {
-    scene.drawing.color_at(start.point) == result
-  }
+  claim if not scene.drawing.opening.contains(point) { scene.drawing.color_at(point) == result }
 
-  claim if scene.drawing.haze is some(haze) and scene.drawing.color_at(start.point) is none {
-    if start.point - scene.nesting.center == vec2(0.0, 0.0) { result == haze.color }
+  claim if scene.drawing.haze is some(haze) and scene.drawing.color_at(point) is none {
+    if point - scene.nesting.center == vec2(0.0, 0.0) { result == haze.color }
   }
 
   // Haze only changes the color that was found, by the depth of its copy.
-  claim if scene.haze_at_center(start.point) is none {
-    if find(scene, start) returns some(found) {
+  claim if scene.haze_at_center(point) is none {
+    if find(scene, scene.nesting.place_at(scene.off_center(point))) returns found {
       result == scene.drawing.faded(found.color, found.depth * whole)
     }
   }
 
-  if scene.haze_at_center(start.point) is some(color) { return color }
-  found = find(scene, start) else return scene.drawing.ground
+  if scene.haze_at_center(point) is some(color) { return color }
+  found = find(scene, scene.nesting.place_at(scene.off_center(point)))
   scene.drawing.faded(found.color, found.depth * whole)
 }
 
-// What shows at `start`. The center is in the opening of every copy, so none gives it a color.
-pub inline fn find(scene: Scene, start: Place) -> Found? {
-  claim (result is none)
-    == (scene.drawing.color_at(start.point) is none and start.offset == vec2(0.0, 0.0))
+// What shows at `start`, which may only be the center if something is drawn over it.
+pub inline fn find(scene: Scene, start: Place) -> Found {
   claim if scene.drawing.color_at(start.point) is some(color) {
     result == Found { color, depth: 0 }
   }
 
   // Each copy covers the deeper ones, wherever it has a wall or a front shape.
-  claim if is_traced_copy_by_copy(scene, start) and result is some(found) {
-    is_from_nearest_copy(scene, start, found)
-  }
+  claim if is_traced_copy_by_copy(scene, start) { is_from_nearest_copy(scene, start, result) }
 
-  claim if is_traced_copy_by_copy(scene, start) and result is some(found) {
-    front_covers_deeper(scene, start, found.color)
+  claim if is_traced_copy_by_copy(scene, start) {
+    front_covers_deeper(scene, start, result.color)
   } by {
-    if is_traced_copy_by_copy(scene, start) and result is some(nearest) {
-      nearest_copy_is_in_front(scene, start, nearest)
-    }
+    if is_traced_copy_by_copy(scene, start) { nearest_copy_is_in_front(scene, start, result) }
   }
 
   if scene.drawing.color_at(start.point) is some(color) {
@@ -64,13 +56,13 @@ pub inline fn find(scene: Scene, start: Place) -> Found? {
     return Found { color, depth: 0 }
   }
 
-  if start.offset == vec2(0.0, 0.0) { return none }
   find_through_opening(scene, start)
 }
 
 // The next copy shows at this point what the drawing has further from the center. So each step
 // moves outward, and the walk ends no later than when it leaves the opening.
 fn find_through_opening(scene: Scene, start: Place) -> Found {
+  require start.offset != vec2(0.0, 0.0)
   proved require scene.drawing.color_at(start.point) is none
 
   claim if is_traced_copy_by_copy(scene, start) { is_from_nearest_copy(scene, start, result) }

@@ -14,22 +14,23 @@ const room = """
   front rect 54,0 58,80 blue
   """
 
-fn seen_at(scene: Scene, point: Point) -> Color { color_seen(scene, scene.nesting.place_at(point)) }
+fn found_at(scene: Scene, point: Point) -> Found { find(scene, scene.nesting.place_at(point)) }
 
 test "the drawing comes back in each copy, at half the size" {
   shrink = 0.5.powi(each(0..40))
-  seen = [-35.0, -25.0].map(x => seen_at(scene_of(room), vec2(40.0 + x * shrink, 40.0)))
+  seen = [-35.0, -25.0].map(x => found_at(scene_of(room), vec2(40.0 + x * shrink, 40.0)).color)
   expect seen == [red, white]
 }
 
 test "each copy's post covers the wall of the copy behind it" {
   shrink = 0.5.powi(each(0..40))
-  seen = [13.0, 16.0, 19.0].map(x => seen_at(scene_of(room), vec2(40.0 + x * shrink, 40.0)))
+  seen = [13.0, 16.0, 19.0].map(x => found_at(scene_of(room), vec2(40.0 + x * shrink, 40.0)).color)
   expect seen == [red, blue, red]
 }
 
-test "the point where the copies converge has the ground's color" {
-  expect seen_at(scene_of(room), vec2(40.0, 40.0)) == white
+// A millionth of a unit, doubled 24 times, reaches the post.
+test "the point where the copies converge has the color that's just to its right" {
+  expect color_seen(scene_of(room), vec2(40.0, 40.0)) == blue
 }
 
 test "however it's rounded, the center has the color beside it, unless it's drawn over" (
@@ -39,15 +40,15 @@ test "however it's rounded, the center has the color beside it, unless it's draw
   opening = each(sketch.opening, Figure.disc(30, 20, 15))
   fitted = Sketch { ..sketch, opening }.scene() else return
   scene = each(some(fitted), model.placed(fitted, placing, 0.2)) else return
-  beside = seen_at(scene, scene.nesting.center + vec2(1e-6, 0.0))
+  beside = color_seen(scene, scene.nesting.center + vec2(1e-6, 0.0))
   for point in model.center_samples(scene) {
-    expect seen_at(scene, point) == (scene.drawing.color_at(point) else beside)
+    expect color_seen(scene, point) == (scene.drawing.color_at(point) else beside)
   }
 }
 
 fn check_against_painting(scene: Scene) {
   for point in model.probes(scene) {
-    expect model.paint(scene, point, 0, model.depth(scene)) == seen_at(scene, point)
+    expect model.paint(scene, point, 0, model.depth(scene)) == color_seen(scene, point)
   }
 }
 
@@ -79,8 +80,8 @@ test "a million copies deep, a wire in the foreground is still found" {
     opening circle 500000,500000 499999
     front rect 600000,0 600002,1000000 blue
     """)
-  expect seen_at(scene, vec2(500000.001, 500000.0)) == blue
-  expect seen_at(scene, vec2(499999.999, 500000.0)) == white
+  expect color_seen(scene, vec2(500000.001, 500000.0)) == blue
+  expect color_seen(scene, vec2(499999.999, 500000.0)) == white
 }
 
 // The copy's canvas only reaches from 30,30 to 50,50, in an opening that's twice as large.
@@ -92,11 +93,10 @@ test "past the copy's canvas are the shapes drawn past its edges, on the canvas'
     copy 30,30 50,30
     front circle -20,40 9 blue
     """)
-  seen = [vec2(40.0, 59.0), vec2(25.0, 40.0), vec2(55.0, 40.0)].map(point => seen_at(scene, point))
+  seen =
+    [vec2(40.0, 59.0), vec2(25.0, 40.0), vec2(55.0, 40.0)].map(point => color_seen(scene, point))
   expect seen == [red, blue, white]
 }
-
-fn found_at(scene: Scene, point: Point) -> Found? { find(scene, scene.nesting.place_at(point)) }
 
 test "a front shape is found in its own copy, and the wall behind it in the next" {
   depth = each(0..40)
@@ -114,7 +114,7 @@ test "a leap counts the copies that it passes over" {
 fn check_against_hazy_painting(scene: Scene, percent: Percent) {
   hazy = model.hazy(scene, percent)
   for point in model.probes(scene) {
-    expect model.is_faded(seen_at(hazy, point), model.poster_stroke(scene, point), percent)
+    expect model.is_faded(color_seen(hazy, point), model.poster_stroke(scene, point), percent)
     expect found_at(hazy, point) == found_at(scene, point)
   }
 }
@@ -143,6 +143,7 @@ test "so it does in the lobby and the gallery" {
 test "with haze, the point where the copies converge has its color, unless it's drawn over" {
   percent = each(1, 100)
   center = vec2(40.0, 40.0)
-  expect seen_at(model.hazy(scene_of(room), percent), center) == model.mist
-  expect seen_at(model.hazy(scene_of("{room}\nfront circle 40,40 1 red"), percent), center) == red
+  expect color_seen(model.hazy(scene_of(room), percent), center) == model.mist
+  expect color_seen(model.hazy(scene_of("{room}\nfront circle 40,40 1 red"), percent), center)
+    == red
 }
