@@ -784,3 +784,13 @@ test "there's no speck where the copies converge" with scenarios {
   size = each(9, 101)
   check_plain(scene, each("poster", "poster --arms 1", "zoom --only 7"), size, size)
 }
+
+test "there's no line along the opening's edge" with scenarios {
+  wall = "canvas 1280 720 #2e2e2e\nrect 0,0 1280,720 #4c4c4c"
+  check_plain("{wall}\nopening rect 40,150 1090,620", "poster", 16, 9)
+}
+
+test "nor is there if the copy fills the opening upside down" with scenarios {
+  wall = "canvas 120 120 #2e2e2e\nrect 0,0 120,120 #4c4c4c"
+  check_plain("{wall}\nopening rect 35,35 95,95\ncopy 95,95 35,95", "poster --samples 1", 12, 12)
+}
