@@ -1,0 +1,141 @@
+// Each scene here is navy wherever it should be seen, so any other color has leaked through.
+import colors { Color }
+import vectors { vec2 }
+import ./endless { Endless }
+import ./model { Shift, scene_of }
+import ./pictures { Grid }
+import ./scenes { Scene }
+import ./shapes { Point }
+import ./tracing
+import ./winding { zoom_at }
+
+const navy = colors.rgb(0, 0, 128)
+
+type Few = Int where 1 <= it <= 4
+type Spare = Int where 1 <= it <= 100
+type Cell = (Int, Int)
+
+// A canvas that's a few square cells across and down, and where those cells land in its copy. So
+// an opening with its corners on the copy's cells has its edges exactly on the canvas's.
+data Plan { cells: (Few, Few), cell_top: (Shift, Shift), spare: Spare, shift: (u32, u32) }
+data Room { cells: Cell, side: Int, cell_top: Cell, origin: Cell, opening: List<Cell> }
+
+fn corners_of(from: Cell, to: Cell) -> List<Cell> { [from, (to.0, from.1), to, (from.0, to.1)] }
+
+// Tries the copy at the plan's tilt and at right angles, on a small canvas and on a huge one. The
+// opening is at least `margin` from the canvas's edges.
+fn Plan.each_room(self, opening: [Cell], margin: Int = 0) -> Room {
+  cell_top: Cell = each(@cell_top, (@cell_top.0, 0), (0, @cell_top.1))
+  unmoved = Room { cells: @cells, side: 0, cell_top, origin: (0, 0), opening }
+  xs = opening.map(cell => unmoved.in_copy(cell).0).sorted()
+  ys = opening.map(cell => unmoved.in_copy(cell).1).sorted()
+  (left, top) = (xs[0] - margin, ys[0] - margin)
+  (width, height) = (xs[xs.size - 1] + margin - left, ys[ys.size - 1] + margin - top)
+  side = max(width / @cells.0, height / @cells.1) + @spare * each(1, 997)
+  x = Int(@shift.0) % (side * @cells.0 - width + 1) - left
+  y = Int(@shift.1) % (side * @cells.1 - height + 1) - top
+  Room { ..unmoved, side, origin: (x, y) }
+}
+
+fn Room.in_copy(self, cell: Cell) -> Cell {
+  (across, down) = @cell_top
+  (@origin.0 + cell.0 * across - cell.1 * down, @origin.1 + cell.0 * down + cell.1 * across)
+}
+
+fn Room.on_canvas(self, cells: [Cell]) -> Text {
+  cells.map(((x, y)) => "{x * @side},{y * @side}").join(" ")
+}
+
+fn Room.on_copy(self, cells: [Cell]) -> Text {
+  cells.map(cell => "{@in_copy(cell).0},{@in_copy(cell).1}").join(" ")
+}
+
+// Returns none if the copy is of a size that the program refuses.
+fn Room.scene(self, wall: [Cell], is_placed: Bool = true) -> Scene? {
+  if @cell_top == (0, 0) { return none }
+  var text = """
+    canvas {@cells.0 * @side} {@cells.1 * @side} white
+    polygon {@on_canvas(wall)} navy
+    opening polygon {@on_copy(@opening)}
+    """
+  if is_placed { text.add("\ncopy {@on_copy([(0, 0), (@cells.0, 0)])}") }
+  scene_of(text) catch :bad_copy_size { return none }
+}
+
+// Points all along this outline in the first copy, and in the next two.
+fn Room.points_along(self, scene: Scene, outline: [Cell]) -> List<Point> {
+  center = scene.nesting.center
+  corners = outline.map(cell => vec2(F64(@in_copy(cell).0), F64(@in_copy(cell).1)))
+  var points = List<Point>()
+  for i, from in corners {
+    for step in 0..7 {
+      point = from + (corners[(i + 1) % corners.size] - from) * (F64(step) / 7.0)
+      points.push(point)
+      for depth in [1.0, 2.0] {
+        points.push(center + model.deeper(scene, point - center, depth))
+      }
+    }
+  }
+
+  points
+}
+
+fn check_opening(scene: Scene, points: [Point]) {
+  for point in points {
+    if scene.drawing.opening.contains(point) { expect tracing.color_seen(scene, point) == navy }
+  }
+}
+
+fn check_picture(grid: Grid, color_at: pure fn(Point) -> Color) {
+  var seen = List<u8>(), plain = List<u8>()
+  grid.write_ppm(color_at, piece => seen.extend(piece))
+  grid.write_ppm(_ => navy, piece => plain.extend(piece))
+  expect seen == plain
+}
+
+test "a covered canvas never shows at the edge of a copy that fills the opening" (plan: Plan) {
+  canvas = corners_of((0, 0), plan.cells)
+  room = plan.each_room(canvas)
+  scene = room.scene(canvas, is_placed: each(true, false)) else return
+  check_opening(scene, room.points_along(scene, canvas))
+}
+
+test "nor does it anywhere in a poster, a spiral or a zoom" (plan: Plan, size: Few, samples: Few) {
+  canvas = corners_of((0, 0), plan.cells)
+  scene = plan.each_room(canvas).scene(canvas, is_placed: each(true, false)) else return
+
+  // At two units to a pixel, many samples are on edges.
+  longer = max(scene.drawing.canvas.width, scene.drawing.canvas.height)
+  grid = Grid(scene.drawing.canvas, min(longer / 2, 3 * size), samples)
+  check_picture(grid, point => tracing.color_seen(scene, point))
+  for frame, arms in [0, 0, 1, -1] {
+    endless = Endless(scene, arms) catch :by_edge { return }
+    check_picture(grid, point => endless.color_seen(point, zoom_at(frame % 2, 2)))
+  }
+}
+
+test "an opening that crops its copy, or reaches past it, shows nothing from beyond its edge" (
+  plan: Plan,
+  start: (Few, Few),
+  size: (Few, Few),
+) {
+  from = (start.0 - 3, start.1 - 3)
+  shown = corners_of(from, (from.0 + size.0, from.1 + size.1))
+  room = plan.each_room(shown)
+  scene = room.scene(shown) else return
+  check_opening(scene, room.points_along(scene, shown))
+}
+
+// The opening is the copy, with a spike out of two opposite corners.
+test "one that reaches past its copy in places shows the canvas's color only there" (plan: Plan) {
+  (across, down) = (Int(plan.cells.0), Int(plan.cells.1))
+  canvas = corners_of((0, 0), (across, down))
+  near: List<Cell> = [(0, 0), (-2, -1), (-1, -2)]
+  far: List<Cell> = [(across + 2, down + 1), (across + 1, down + 2)]
+  room = plan.each_room(near + canvas[..3] + far + canvas[2..], margin: 1)
+  scene = room.scene(canvas) else return
+  check_opening(scene, room.points_along(scene, canvas))
+
+  (x, y) = room.in_copy((-1, -1))
+  expect tracing.color_seen(scene, vec2(F64(x), F64(y))) == colors.rgb(255, 255, 255)
+}
