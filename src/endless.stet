@@ -3,8 +3,7 @@
 import colors { Color }
 import math { tau }
 import vectors { vec2 }
-import ./nesting { Place }
-import ./scenes { Scene }
+import ./scenes { Place, Scene }
 import ./shapes { Point }
 import ./tracing { front_covers_deeper, is_from_nearest_copy, is_traced_copy_by_copy }
 import ./winding { Arms, Frames, Polar, Source, Winding, Zoom, steps, whole, zoom_at }
@@ -108,7 +107,7 @@ fn Endless.place_of(self, source: Source) -> Place {
   copies_out = F64(source.reach) / F64(whole)
   radius = @clear_radius * (copies_out * @winding.log_growth).exp()
   angle = (F64(source.angle) / F64(whole) + (@clear_angle - copies_out * @winding.tilt)) * tau
-  @scene.nesting.place_from_center(vec2(angle.sin(), -angle.cos()) * radius)
+  @scene.place_in_copy(vec2(angle.sin(), -angle.cos()) * radius)
 }
 
 // The frame after the loop's last has the same color as its first, at every point.

@@ -62,13 +62,14 @@ fn Room.scene(self, wall: [Cell], is_placed: Bool = true) -> Scene? {
   scene_of(text) catch :bad_copy_size { return none }
 }
 
-// Points all along this outline in the first copy, and in the next two.
-fn Room.points_along(self, scene: Scene, outline: [Cell]) -> List<Point> {
+// Points all along this outline in the first copy, and in the next two, but for some corners.
+fn Room.points_along(self, scene: Scene, outline: [Cell], except: [Cell] = []) -> List<Point> {
   center = scene.nesting.center
   corners = outline.map(cell => vec2(F64(@in_copy(cell).0), F64(@in_copy(cell).1)))
   var points = List<Point>()
   for i, from in corners {
     for step in 0..7 {
+      if step == 0 and except.has(outline[i]) { continue }
       point = from + (corners[(i + 1) % corners.size] - from) * (F64(step) / 7.0)
       points.push(point)
       for depth in [1.0, 2.0] {
@@ -134,8 +135,39 @@ test "one that reaches past its copy in places shows the canvas's color only the
   far: List<Cell> = [(across + 2, down + 1), (across + 1, down + 2)]
   room = plan.each_room(near + canvas[..3] + far + canvas[2..], margin: 1)
   scene = room.scene(canvas) else return
-  check_opening(scene, room.points_along(scene, canvas))
+
+  // White really does touch navy where a spike begins, and so at the center.
+  points = room.points_along(scene, canvas, except: [canvas[0], canvas[2]])
+  check_opening(scene, points.filter(point => scene.off_center(point) == point))
 
   (x, y) = room.in_copy((-1, -1))
   expect tracing.color_seen(scene, vec2(F64(x), F64(y))) == colors.rgb(255, 255, 255)
+}
+
+test "a gap of one unit shows in each copy of the largest canvas, even at its edge" {
+  scene = scene_of("""
+    canvas 1000000 1000000 white
+    rect 1,0 200000,1000000 navy
+    rect 200001,0 999999,1000000 navy
+    opening rect 499500,499500 500500,500500
+    """)
+  (depth, gap) = (each(0.0, 1.0, 2.0), each(0.5, 200_000.5, 999_999.5))
+  is_navy = [gap, gap + (500_000.0 - gap).sign()].map(x => {
+    offset = model.deeper(scene, vec2(x - 500_000.0, 0.0), depth)
+    tracing.color_seen(scene, scene.nesting.center + offset) == navy
+  })
+
+  expect is_navy == [false, true]
+}
+
+// The copy's canvas ends at 1,998.999, which is a thousandth of a unit short of the opening.
+test "so does a thin strip past a copy" {
+  scene = scene_of("""
+    canvas 1000000 999999 white
+    rect 0,0 1000000,999999 navy
+    opening rect 999,999 1999,1999
+    copy 999,999 1999,999
+    """)
+  is_navy = [1998.998999, 1998.999001].map(y => tracing.color_seen(scene, vec2(1500.0, y)) == navy)
+  expect is_navy == [true, false]
 }

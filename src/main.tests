@@ -794,3 +794,13 @@ test "nor is there if the copy fills the opening upside down" with scenarios {
   wall = "canvas 120 120 #2e2e2e\nrect 0,0 120,120 #4c4c4c"
   check_plain("{wall}\nopening rect 35,35 95,95\ncopy 95,95 35,95", "poster --samples 1", 12, 12)
 }
+
+test "a gap of one unit still shows on the largest canvas" with scenarios {
+  scene = """
+    canvas 999999 999999 #2e2e2e
+    rect 0,0 55555,999999 #4c4c4c
+    rect 55556,0 999999,999999 #4c4c4c
+    opening rect 400000,400000 450000,450000
+    """
+  check_grays(scene, "poster", ".LLLLLLLL\n".repeat(9))
+}

@@ -40,10 +40,6 @@ pub type Nesting {
   claim is_rounded(@undo.x, @scale.under * @scale.across, @scale.length_squared())
   claim is_rounded(@undo.y, @scale.under * -@scale.down, @scale.length_squared())
 
-// A point of the drawing, and its offset from the center. Tracing magnifies the offset, and with it
-// any rounding, so it's kept apart from the point, which has far fewer digits near the center.
-pub type Place { pub readonly point: Point, pub readonly offset: Point }
-
 pub table Misfit | message: Str {
   too_large      | "the opening doesn't shrink the scene: make it narrower and shorter than the canvas"
   off_canvas     | "the opening has to lie within the canvas"
@@ -187,18 +183,6 @@ pub fn Scale.makes_full_turn(self, count: Int) -> Bool {
   }
 
   false
-}
-
-pub fn Nesting.place_at(self, point: Point) -> Place {
-  claim identical(result.point, point) and identical(result.offset, point - @center)
-
-  Place { point, offset: point - @center }
-}
-
-pub fn Nesting.place_from_center(self, offset: Point) -> Place {
-  claim identical(result.point, @center + offset) and identical(result.offset, offset)
-
-  Place { point: @center + offset, offset }
 }
 
 // How many times larger each copy is than the next.

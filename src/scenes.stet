@@ -4,6 +4,7 @@ import vectors { vec2 }
 import ./hazes { Haze }
 import ./nesting { Canvas, Misfit, Nesting, Placement }
 import ./shapes { Bounds, Outline, Point, Shape }
+import ./windows { Window }
 
 pub data Painted { shape: Shape, color: Color }
 
@@ -20,9 +21,13 @@ pub data Drawing {
 }
 
 // A drawing whose opening shrinks it.
-pub type Scene { pub readonly drawing: Drawing, pub readonly nesting: Nesting }
+pub type Scene { pub readonly drawing: Drawing, pub readonly nesting: Nesting, window: Window }
   claim @drawing.opening.bounds.right - @drawing.opening.bounds.left < @drawing.canvas.width
   claim @drawing.opening.bounds.bottom - @drawing.opening.bounds.top < @drawing.canvas.height
+
+// A point of the drawing, and its offset from the center. Tracing magnifies the offset, and with it
+// any rounding, so it's kept apart from the point, which has far fewer digits near the center.
+pub type Place { pub readonly point: Point, pub readonly offset: Point }
 
 pub fn Scene.new(take drawing: Drawing) -> Scene {
   // These are about the outline that was drawn, and don't rely on its box.
@@ -53,7 +58,22 @@ pub fn Scene.new(take drawing: Drawing) -> Scene {
     nesting.fit(drawing.canvas, drawing.opening.bounds)
   }
 
-  Scene { nesting: copies, drawing }
+  window = Window(drawing.canvas, drawing.opening.outline, copies)
+  Scene { nesting: copies, drawing, window }
+}
+
+pub fn Scene.place_at(self, point: Point) -> Place {
+  claim identical(result.point, point) and identical(result.offset, point - @nesting.center)
+
+  Place { point, offset: point - @nesting.center }
+}
+
+// The place at this offset from the center, in a copy that's seen through the opening.
+pub fn Scene.place_in_copy(self, offset: Point) -> Place {
+  claim identical(result.point, @window.settle(@nesting.center + offset))
+  claim identical(result.offset, offset)
+
+  Place { point: @window.settle(@nesting.center + offset), offset }
 }
 
 // A sample that's on the center can be rounded off it, by less than this. Tracing would then give

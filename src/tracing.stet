@@ -1,8 +1,7 @@
 // Follows a point back through the copies, to the color that it has in the drawing.
 import colors { Color }
 import vectors { vec2 }
-import ./nesting { Place }
-import ./scenes { Scene, is_on_top }
+import ./scenes { Place, Scene, is_on_top }
 import ./shapes { Point }
 import ./winding { whole }
 
@@ -26,13 +25,13 @@ pub fn color_seen(scene: Scene, point: Point) -> Color {
 
   // Haze only changes the color that was found, by the depth of its copy.
   claim if scene.haze_at_center(point) is none {
-    if find(scene, scene.nesting.place_at(scene.off_center(point))) returns found {
+    if find(scene, scene.place_at(scene.off_center(point))) returns found {
       result == scene.drawing.faded(found.color, found.depth * whole)
     }
   }
 
   if scene.haze_at_center(point) is some(color) { return color }
-  found = find(scene, scene.nesting.place_at(scene.off_center(point)))
+  found = find(scene, scene.place_at(scene.off_center(point)))
   scene.drawing.faded(found.color, found.depth * whole)
 }
 
@@ -79,7 +78,7 @@ fn find_through_opening(scene: Scene, start: Place) -> Found {
 
     offset = scene.nesting.enlarge(offset)
     depth += 1
-    if scene.drawing.color_at(scene.nesting.center + offset) is some(color) {
+    if scene.drawing.color_at(scene.place_in_copy(offset).point) is some(color) {
       proof only_one_is_nearest(scene, start, depth, color)
       return Found { color, depth }
     }
@@ -101,7 +100,7 @@ fn find_by_leaps(scene: Scene, start: Place) -> Found {
     steps = leap(scene, offset)
     offset = offset * scene.nesting.growth().pow(steps)
     depth += steps
-    if scene.drawing.color_at(scene.nesting.center + offset) is some(color) {
+    if scene.drawing.color_at(scene.place_in_copy(offset).point) is some(color) {
       return Found { color, depth: depth.to_int() else panic("a leap is finite") }
     }
   }
@@ -162,7 +161,8 @@ spec fn color_in_copy(scene: Scene, start: Place, depth: Int) -> Color? {
 
 // The point of the drawing that this copy has at `start`.
 spec fn point_in_copy(scene: Scene, start: Place, depth: Int) -> Point {
-  if depth == 0 { start.point } else { scene.nesting.center + offset_in_copy(scene, start, depth) }
+  if depth == 0 { return start.point }
+  scene.place_in_copy(offset_in_copy(scene, start, depth)).point
 }
 
 spec fn offset_in_copy(scene: Scene, start: Place, depth: Int) -> Point {

@@ -1,0 +1,79 @@
+// The part of the drawing that the opening shows of each copy.
+//
+// A point on the opening's edge is traced to the edge of that part, which is often the canvas's
+// edge too. Rounding can carry it just beyond, to a color that should be hidden. So can a tilt,
+// since an opening holds its top and left edges, and a canvas doesn't hold the other two.
+import hint
+import vectors { vec2 }
+import ./nesting { Canvas, Nesting }
+import ./shapes { Length, Outline, Point, Spot, max_coordinate }
+
+pub type Window {
+  shown: Area,  // The smallest box of whole units around all that the opening shows.
+  canvas: Area,
+  plain: Area,    // What those two share. Testing this first saves time.
+  rounding: F64,  // The furthest that rounding can move a point from one copy to the next.
+}
+
+// A box that holds all its edges.
+data Area { low: Point, high: Point }
+
+pub fn Window.new(size: Canvas, opening: Outline, copies: Nesting) -> Window {
+  // A step rounds about ten times, and magnifies what it rounds.
+  rounding = 2e-15 * (F64(max_coordinate) + copies.center.length()) * copies.growth()
+  traced = traced_area(opening, copies)
+  shown = area_before(
+    traced.low.map(edge => (edge + rounding).floor()),
+    traced.high.map(edge => (edge - rounding).ceil()),
+  )
+
+  canvas = area_before(vec2(0.0, 0.0), vec2(F64(size.width), F64(size.height)))
+  plain = Area { low: shown.low.max(canvas.low), high: shown.high.min(canvas.high) }
+  Window { shown, canvas, plain, rounding }
+}
+
+// The box around the points of the drawing that the first copy has on this outline.
+fn traced_area(outline: Outline, copies: Nesting) -> Area {
+  match outline {
+    :circle(center, radius) => {
+      reach = vec2(1.0, 1.0) * (F64(radius) * copies.growth())
+      Area { low: traced_point(center, copies) - reach, high: traced_point(center, copies) + reach }
+    }
+    :polygon(corners) => {
+      var low = traced_point(corners[0], copies), high = low
+      for corner in corners {
+        point = traced_point(corner, copies)
+        (low, high) = (low.min(point), high.max(point))
+      }
+
+      Area { low, high }
+    }
+  }
+}
+
+fn traced_point(spot: Spot, copies: Nesting) -> Point {
+  copies.center + copies.enlarge(spot.point() - copies.center)
+}
+
+// Like a rect, this stops just short of its right and bottom edges.
+fn area_before(start: Point, end: Point) -> Area {
+  Area { low: start, high: end.map(edge => edge.nextafter(F64.min_value())) }
+}
+
+// Brings back a point of a copy that has strayed past the edge of its canvas, or of what's shown.
+pub fn Window.settle(self, point: Point) -> Point {
+  if @plain.holds(point) { return point }
+
+  hint.cold_path()
+  on_canvas = @canvas.nearest(point)
+  has_strayed = (point - on_canvas).max_abs_component() <= @rounding
+  @shown.nearest(if has_strayed { on_canvas } else { point })
+}
+
+fn Area.holds(self, point: Point) -> Bool {
+  @low.x <= point.x <= @high.x and @low.y <= point.y <= @high.y
+}
+
+fn Area.nearest(self, point: Point) -> Point {
+  vec2(point.x.clamp(@low.x, @high.x), point.y.clamp(@low.y, @high.y))
+}
