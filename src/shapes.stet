@@ -23,7 +23,14 @@ pub type Edge = Int where -2 * max_coordinate <= it <= 2 * max_coordinate
 pub data Bounds { left: Edge, top: Edge, right: Edge, bottom: Edge }
 
 // An outline, with the smallest box around it, which rules most points out quickly.
-pub type Shape { pub readonly outline: Outline, pub readonly bounds: Bounds }
+pub type Shape {
+  pub readonly outline: Outline,
+  pub readonly bounds: Bounds,
+
+  // The box's corners as floats, since every sample is compared with them.
+  low: Point,
+  high: Point,
+}
   claim is_around(@bounds, @outline) and touches_each_side(@outline, @bounds)
   claim @bounds.left < @bounds.right and @bounds.top < @bounds.bottom
 
@@ -39,7 +46,7 @@ pub fn circle(center: Spot, radius: Length) -> Shape {
     bottom: center.y + radius,
   }
 
-  Shape { outline: :circle(center, radius), bounds }
+  boxed(:circle(center, radius), bounds)
 }
 
 // Returns none if the corners enclose nothing, because they're all on one line.
@@ -64,7 +71,12 @@ pub fn polygon(take corners: List<Spot>) -> Shape? {
     }
   }
 
-  Shape { outline: :polygon(corners), bounds }
+  boxed(:polygon(corners), bounds)
+}
+
+inline fn boxed(take outline: Outline, bounds: Bounds) -> Shape {
+  low = vec2(F64(bounds.left), F64(bounds.top))
+  Shape { outline, bounds, low, high: vec2(F64(bounds.right), F64(bounds.bottom)) }
 }
 
 // The rectangle with these opposite corners, or none if it has no width or no height.
@@ -82,15 +94,11 @@ fn are_in_line(corners: [Spot]) -> Bool {
 // Near an edge, every shape rounds the point alike and then decides exactly. So shapes leave no
 // gap, however they meet.
 pub inline fn Shape.contains(self, point: Point) -> Bool {
-  if not @bounds.contains(point) { return false }
+  if not (@low.x <= point.x < @high.x and @low.y <= point.y < @high.y) { return false }
   match @outline {
     :polygon(corners) => is_inside_polygon(corners, point)
     :circle(center, radius) => is_inside_circle(center, radius, point)
   }
-}
-
-fn Bounds.contains(self, point: Point) -> Bool {
-  F64(@left) <= point.x < F64(@right) and F64(@top) <= point.y < F64(@bottom)
 }
 
 // How far the point is beyond the box, across or down, whichever is more. It's below 0 inside.
