@@ -131,6 +131,15 @@ test "a refused run leaves the old picture, and the scene is never overwritten" 
   })
 }
 
+test "a PNG isn't replaced by a PPM" with scenarios {
+  with_tool(() => {
+    write_file("poster.PNG", "old")
+    result = run_command("poster room -o poster.PNG --size 8")
+    expect result.exit_code == 2 and result.stdout == "" and result.stderr.contains("PPM")
+    expect read_file("poster.PNG") == "old"
+  })
+}
+
 test "a picture that can't be saved exits with 3" with scenarios {
   with_tool(() => {
     expect run_command("poster room -o nowhere/out --size 4")
