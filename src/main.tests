@@ -140,6 +140,40 @@ test "a PNG isn't replaced by a PPM" with scenarios {
   })
 }
 
+// A missing scene would be reported if it were read first.
+test "each other format's name is refused, in any case, before anything is read or written" (
+  capitals: [Bool; 4],
+) with scenarios {
+  with_tool(() => {
+    for format in "svg png jpg jpeg gif webp tif tiff bmp pdf mp4".words() {
+      var ending = "."
+      for i, byte in format.bytes {
+        ending.push(if capitals[i] { byte.upper_ascii() } else { byte })
+      }
+
+      write_file("old{ending}", "old")
+      for command in ["poster room", "zoom room", "poster missing"] {
+        for name in ["old{ending}", "new.ppm{ending}", ending] {
+          result = run_command("{command} -o {name} --size 1")
+          expect result.exit_code == 2 and result.stdout == ""
+          expect result.stderr.contains("pictures are only written as PPM")
+          expect read_file(name) == if name.starts_with("old") { some("old") } else { none }
+        }
+      }
+    }
+  })
+}
+
+test "any other name gets a PPM" with scenarios {
+  command = each("poster room", "zoom room --frames 1")
+  with_tool(() => {
+    for name in ["a.ppm", "a.png.ppm", "png", "a.apng", "a.pngs", "a.png.", "a.txt"] {
+      expect run_command("{command} -o {name} --size 4") == CommandResult {}
+      expect images(name, 4, 3).size == 1
+    }
+  })
+}
+
 test "a picture that can't be saved exits with 3" with scenarios {
   with_tool(() => {
     expect run_command("poster room -o nowhere/out --size 4")
