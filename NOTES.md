@@ -62,6 +62,5 @@
 - `measure` rounds to four places, and never prints `-0`. It has a line for the tilt unless that's
   0.
 - The shorter side of a picture is rounded to the nearest pixel, and is at least one.
-- The picture is PPM, whatever its file's name ends with.
 - A run that's interrupted leaves a hidden, unfinished file beside the picture, until that picture
   is next saved.

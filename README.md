@@ -25,6 +25,10 @@ The last of those prints:
 | `--frames N` | The frames in a zoom's loop, which goes one copy deep, up to a million | 48 |
 | `--only N` | Draws just that frame, from 0 up to the one after the last | |
 
+Pictures are only written as PPM. So it's a wrong command line if the file's name ends in `.svg`,
+`.png`, `.jpg`, `.jpeg`, `.gif`, `.webp`, `.tif`, `.tiff`, `.bmp`, `.pdf` or `.mp4`, in any letter
+case.
+
 A zoom is one file with a PPM image for each frame, one after another, as Netpbm's format allows.
 The exit code is 1 if the scene is refused or would be overwritten, 2 for a wrong command line or a
 file that can't be read, and 3 if the picture can't be written.

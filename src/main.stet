@@ -22,6 +22,8 @@ data Poster {
   size: Pixels = 1600,   // pixels along the longer side
   samples: Samples = 3,  // smooth each pixel with N by N samples
 }
+  where not names_other_format(out.text()),
+    "--out names another format, but pictures are only written as PPM"
 
 data Zoom {
   out: cli.FileOrDash,   // the PPM file to write
@@ -30,7 +32,10 @@ data Zoom {
   samples: Samples = 3,  // smooth each pixel with N by N samples
   frames: Frames = 48,   // the frames in the loop
   only: Size?,           // draw just frame N, counting from 0
-} where (only else 0) <= frames, "--only is above --frames"
+}
+  where (only else 0) <= frames, "--only is above --frames",
+    not names_other_format(out.text()),
+    "--out names another format, but pictures are only written as PPM"
 
 data Measure {
   arms: Arms = 1,  // the spiral's arms
@@ -40,6 +45,14 @@ Command is cli.Cli
 Poster is cli.Cli { out as "-o --out" }
 Zoom is cli.Cli { out as "-o --out" }
 Measure is cli.Cli
+
+const other_endings: List<Text> = [
+  ".svg", ".png", ".jpg", ".jpeg", ".gif", ".webp", ".tif", ".tiff", ".bmp", ".pdf", ".mp4",
+]
+
+fn names_other_format(name: Str) -> Bool {
+  other_endings.any(ending => name.lower_ascii().ends_with(ending))
+}
 
 const standard_output: Path = "/dev/stdout"
 
