@@ -72,6 +72,22 @@ test "a mistake in the scene is reported with its line" with scenarios {
   })
 }
 
+test "a mistake is blamed on the word that's wrong" with scenarios {
+  (line, blamed) = each(
+    ("openning circle 50,50 20", "'openning'"),
+    ("front copy 0,0 10,0", "'copy'"),
+    ("# comment", "'#'"),
+    ("opening rect 30,30 60,60 red", "an opening takes no color"),
+  )
+
+  with_tool(() => {
+    write_file("typo", "canvas 100 100 white\n{line}\n")
+    result = run_command("measure typo")
+    expect result.exit_code == 1 and result.stdout == ""
+    expect result.stderr.starts_with("hotel: typo:2: ") and result.stderr.contains(blamed)
+  })
+}
+
 test "a missing file or a wrong command line exits with 2" with scenarios {
   with_tool(() => {
     expect run_command("measure x")
