@@ -121,6 +121,40 @@ test "a line of the wrong form is explained" {
   expect complaint("polygon 0,0 1,1 2,2 red") == "a polygon needs three corners that aren't in line"
 }
 
+const vocabulary: List<Text> = ["circle", "rect", "front", "copy", "1,1", "5,7", "20", "red", "#"]
+type Word = Int where 0 <= it < 9
+
+const first_words = "canvas, opening, copy, haze, front, circle, rect or polygon"
+
+test "an unknown word is blamed, whatever follows it" (words: List<Word>) {
+  rest = words.map(word => vocabulary[word]).join(" ")
+  for word in ["openning", "Rect", "red", "1,1"] {
+    expect complaint("{word} {rest}") == "expected {first_words}, but found '{word}'"
+  }
+
+  for word in ["#", "#note", "#fff"] {
+    expect complaint(" {word} {rest}")
+      == "expected {first_words}, but found '{word}': comments begin with //"
+  }
+
+  for word in ["star", "copy", "front", "opening", "red", "#"] {
+    for start in ["front", "opening"] {
+      expect complaint("{start} {word} {rest}")
+        == "expected circle, rect or polygon, but found '{word}'"
+    }
+  }
+}
+
+test "an opening of any shape takes no color" (sketch: Sketch, rgb: [u8; 3]) {
+  scene = Sketch { ..sketch, opening: :disc(30, 20, 9) }.scene() else panic("the opening fits")
+  outlines = scene.drawing.backdrop.map(painted => shape_text(painted.shape))
+  for outline in outlines + ["rect 30,30 60,60"] {
+    for color in [color_text(colors.rgb(rgb[0], rgb[1], rgb[2])), "Red", "#f008"] {
+      expect complaint("opening {outline} {color}") == "an opening takes no color"
+    }
+  }
+}
+
 test "a bad number or color is named" {
   coordinate = "expected a whole number from -1000000 to 1000000"
   expect complaint("circle -1000000,1000000 1000000 red") == "nothing"
