@@ -59,6 +59,10 @@
   So even at 100, a copy comes out of the haze gradually.
 - At depth 0 or less, a copy has the drawing's exact colors. So the larger copies around the drawing
   are never more vivid than it is.
+- An unknown word at the start of a line, or after `front` or `opening`, is quoted along with what
+  may come there. A line that begins with `#` is also told that comments begin with `//`.
+- An opening whose line ends in a color is told "an opening takes no color", before its numbers are
+  checked.
 - `measure` rounds to four places, and never prints `-0`. It has a line for the tilt unless that's
   0.
 - The shorter side of a picture is rounded to the nearest pixel, and is at least one.

@@ -18,6 +18,8 @@ type Statement =
   | backdrop(Painted)
   | foreground(Painted)
 
+type ShapeKind = circle | rect | polygon
+
 pub fn parse(text: Str) -> Drawing {
   var sheet: (Canvas, Color)? = none, opening: Shape? = none, placement: Placement? = none
   var haze: Haze? = none, has_haze_line = false
@@ -70,7 +72,7 @@ fn parse_statement(words: [Str]) -> Statement {
       :canvas(canvas, parse_color(ground))
     }
     ["canvas", ..] => fail BadLine { message: "expected canvas WIDTH HEIGHT COLOR" }
-    ["opening", kind, ..] => :opening(parse_shape(kind, words[2..]))
+    ["opening", kind, ..] => :opening(parse_opening(parse_kind(kind), words[2..]))
     ["opening"] => fail BadLine { message: "expected a shape after opening" }
     ["copy", left, right] => {
       :placement(Placement { top_left: parse_spot(left), top_right: parse_spot(right) })
@@ -78,32 +80,53 @@ fn parse_statement(words: [Str]) -> Statement {
     ["copy", ..] => fail BadLine { message: "expected copy X,Y X,Y" }
     ["haze", color, percent] => :haze(parse_haze(parse_color(color), percent))
     ["haze", ..] => fail BadLine { message: "expected haze COLOR PERCENT" }
-    ["front", ..] => :foreground(parse_painted(words[1..]))
-    else => :backdrop(parse_painted(words))
+    ["front", kind, ..] => :foreground(parse_painted(parse_kind(kind), words[2..]))
+    ["front"] | [] => fail BadLine { message: "expected a shape and its color" }
+    [first, ..] => {
+      kind = ShapeKind.from_name(first) else fail unknown_first_word(first)
+      :backdrop(parse_painted(kind, words[1..]))
+    }
   }
 }
 
-fn parse_painted(words: [Str]) -> Painted {
-  [kind, .., color] = words else fail BadLine { message: "expected a shape and its color" }
-  Painted { color: parse_color(color), shape: parse_shape(kind, words[1..words.size - 1]) }
+fn unknown_first_word(word: Str) -> BadLine {
+  mistake = expected("canvas, opening, copy, haze, front, circle, rect or polygon", word)
+  if not word.starts_with("#") { return mistake }
+  BadLine { message: "{mistake.message}: comments begin with //" }
 }
 
-fn parse_shape(kind: Str, words: [Str]) -> Shape {
+fn parse_kind(word: Str) -> ShapeKind {
+  ShapeKind.from_name(word) else fail expected("circle, rect or polygon", word)
+}
+
+fn parse_opening(kind: ShapeKind, words: [Str]) -> Shape {
+  if words is [.., last] and colors.parse(last) is not none {
+    fail BadLine { message: "an opening takes no color" }
+  }
+
+  parse_shape(kind, words)
+}
+
+fn parse_painted(kind: ShapeKind, words: [Str]) -> Painted {
+  [.., color] = words else fail BadLine { message: "expected a shape and its color" }
+  Painted { color: parse_color(color), shape: parse_shape(kind, words[..words.size - 1]) }
+}
+
+fn parse_shape(kind: ShapeKind, words: [Str]) -> Shape {
   match kind {
-    "circle" => {
+    :circle => {
       [center, radius] = words else fail BadLine { message: "a circle takes X,Y and a radius" }
       shapes.circle(parse_spot(center), parse_length(radius))
     }
-    "rect" => {
+    :rect => {
       [from, to] = words else fail BadLine { message: "a rect takes two opposite corners" }
       shapes.rectangle(parse_spot(from), parse_spot(to))
         else fail BadLine { message: "a rect needs a width and a height" }
     }
-    "polygon" => {
+    :polygon => {
       shapes.polygon(words.map(word => parse_spot(word)))
         else fail BadLine { message: "a polygon needs three corners that aren't in line" }
     }
-    else => fail expected("circle, rect or polygon", kind)
   }
 }
 

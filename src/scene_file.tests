@@ -114,7 +114,7 @@ test "a line of the wrong form is explained" {
   expect complaint("canvas 9 9") == "expected canvas WIDTH HEIGHT COLOR"
   expect complaint("opening") == "expected a shape after opening"
   expect complaint("front") == "expected a shape and its color"
-  expect complaint("star 1,1 red") == "expected circle, rect or polygon, but found 'star'"
+  expect complaint("star 1,1 red") == "expected {first_words}, but found 'star'"
   expect complaint("circle 1,1 red") == "a circle takes X,Y and a radius"
   expect complaint("rect 0 0 5 5 red") == "a rect takes two opposite corners"
   expect complaint("rect 0,0 0,5 red") == "a rect needs a width and a height"
