@@ -91,6 +91,11 @@ fn Scene.is_bare_center(self, point: Point) -> Bool {
 // The point to trace for this one. The center is in the opening of every copy, so none gives it a
 // color, and it takes that of a point beside it.
 pub fn Scene.off_center(self, point: Point) -> Point {
+  claim identical(result, point)
+    or (@drawing.color_at(point) is none
+      and (point.x - @nesting.center.x).abs() <= 1e-9
+      and (point.y - @nesting.center.y).abs() <= 1e-9)
+
   if @is_bare_center(point) { @nesting.center + vec2(1e-6, 0.0) } else { point }
 }
 

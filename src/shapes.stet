@@ -33,8 +33,13 @@ pub type Shape {
 }
   claim is_around(@bounds, @outline) and touches_each_side(@outline, @bounds)
   claim @bounds.left < @bounds.right and @bounds.top < @bounds.bottom
+  claim @low == vec2(F64(@bounds.left), F64(@bounds.top))
+  claim @high == vec2(F64(@bounds.right), F64(@bounds.bottom))
 
 pub fn Spot.point(self) -> Point { vec2(F64(@x), F64(@y)) }
+
+fn Bounds.low(self) -> Point { vec2(F64(@left), F64(@top)) }
+fn Bounds.high(self) -> Point { vec2(F64(@right), F64(@bottom)) }
 
 pub fn circle(center: Spot, radius: Length) -> Shape {
   claim result.outline == :circle(center, radius)
@@ -46,7 +51,7 @@ pub fn circle(center: Spot, radius: Length) -> Shape {
     bottom: center.y + radius,
   }
 
-  boxed(:circle(center, radius), bounds)
+  Shape { outline: :circle(center, radius), bounds, low: bounds.low(), high: bounds.high() }
 }
 
 // Returns none if the corners enclose nothing, because they're all on one line.
@@ -71,12 +76,7 @@ pub fn polygon(take corners: List<Spot>) -> Shape? {
     }
   }
 
-  boxed(:polygon(corners), bounds)
-}
-
-inline fn boxed(take outline: Outline, bounds: Bounds) -> Shape {
-  low = vec2(F64(bounds.left), F64(bounds.top))
-  Shape { outline, bounds, low, high: vec2(F64(bounds.right), F64(bounds.bottom)) }
+  Shape { outline: :polygon(corners), bounds, low: bounds.low(), high: bounds.high() }
 }
 
 // The rectangle with these opposite corners, or none if it has no width or no height.
@@ -94,6 +94,8 @@ fn are_in_line(corners: [Spot]) -> Bool {
 // Near an edge, every shape rounds the point alike and then decides exactly. So shapes leave no
 // gap, however they meet.
 pub inline fn Shape.contains(self, point: Point) -> Bool {
+  claim never panics
+
   if not (@low.x <= point.x < @high.x and @low.y <= point.y < @high.y) { return false }
   match @outline {
     :polygon(corners) => is_inside_polygon(corners, point)
@@ -110,6 +112,8 @@ fn Bounds.gap(self, point: Point) -> F64 {
 
 // The even-odd rule: a point is inside if an odd number of sides pass to its right.
 fn is_inside_polygon(corners: Corners, point: Point) -> Bool {
+  proved require is_in_range(point.x), is_in_range(point.y)
+
   var is_inside = false, previous = corners[corners.size - 1]
   for next in corners {
     if (F64(previous.y) <= point.y) != (F64(next.y) <= point.y) {
@@ -128,6 +132,8 @@ fn is_inside_polygon(corners: Corners, point: Point) -> Bool {
 const doubt = 0.01
 
 fn is_left_of_side(top: Spot, bottom: Spot, point: Point) -> Bool {
+  proved require is_in_range(point.x), is_in_range(point.y)
+
   rough = (bottom.point() - top.point()).cross(point - top.point())
   if rough.abs() > doubt { return rough > 0.0 }
 
@@ -137,6 +143,8 @@ fn is_left_of_side(top: Spot, bottom: Spot, point: Point) -> Bool {
 }
 
 fn is_inside_circle(center: Spot, radius: Length, point: Point) -> Bool {
+  proved require is_in_range(point.x), is_in_range(point.y)
+
   rough = F64(radius * radius) - (point - center.point()).length_squared()
   if rough.abs() > doubt { return rough > 0.0 }
 
@@ -151,11 +159,17 @@ const grains_per_unit = 1 << 40
 
 // The point's offset from the spot, in whole grains.
 fn grains_from(spot: Spot, point: Point) -> (i128, i128) {
+  proved require is_in_range(point.x), is_in_range(point.y)
+
   (grains(point.x) - spot.x * grains_per_unit, grains(point.y) - spot.y * grains_per_unit)
 }
 
 // Rounding down keeps a point on its own side of every whole number, and so of each shape's box.
 fn grains(position: F64) -> Int {
+  proved require is_in_range(position)
+
+  claim result.abs() <= 1 << 61
+
   (position * F64(grains_per_unit)).floor().to_int() else panic("the point is in a shape's box")
 }
 
@@ -185,6 +199,9 @@ fn squared_side_distance(from: Spot, to: Spot, point: Point) -> F64 {
   along = (offset.dot(side) / side.length_squared()).clamp(0.0, 1.0)
   (offset - side * along).length_squared()
 }
+
+// Whether a shape's box could reach this far.
+spec fn is_in_range(position: F64) -> Bool { position.abs() <= F64(2 * max_coordinate) }
 
 pub spec fn is_around(box: Bounds, outline: Outline) -> Bool {
   match outline {

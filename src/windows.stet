@@ -14,6 +14,9 @@ pub type Window {
   plain: Area,    // What those two share. Testing this first saves time.
   rounding: F64,  // The furthest that rounding can move a point from one copy to the next.
 }
+  claim every point: Point {
+    if @plain.holds(point) { @shown.holds(point) }
+  }
 
 // A box that holds all its edges.
 data Area { low: Point, high: Point }
@@ -62,6 +65,14 @@ fn area_before(start: Point, end: Point) -> Area {
 
 // Brings back a point of a copy that has strayed past the edge of its canvas, or of what's shown.
 pub fn Window.settle(self, point: Point) -> Point {
+  // What's beyond the opening's edge is never seen.
+  claim if point == point and @shown.low.x <= @shown.high.x and @shown.low.y <= @shown.high.y {
+    @shown.holds(result)
+  }
+
+  // What's within it stays in place, so a gap that was drawn still shows.
+  claim if @shown.holds(point) and @canvas.holds(point) { result == point }
+
   if @plain.holds(point) { return point }
 
   hint.cold_path()
