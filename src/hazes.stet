@@ -142,6 +142,7 @@ proof fn clarity_falls_between_copies(percent: Percent, nearer: Int, deeper: Int
   claim 0 <= clarity_between(percent, deeper) <= clarity_between(percent, nearer)
 
   if nearer > 0 {
+    // Clarity falls across the nearer copy.
     clarity_only_falls(percent, nearer / whole, nearer / whole + 1)
   }
 

@@ -96,6 +96,10 @@ pub fn Scene.off_center(self, point: Point) -> Point {
       and (point.x - @nesting.center.x).abs() <= 1e-9
       and (point.y - @nesting.center.y).abs() <= 1e-9)
 
+  claim if point - @nesting.center == vec2(0.0, 0.0) and @drawing.color_at(point) is none {
+    identical(result, @nesting.center + vec2(0.000001, 0.0))
+  }
+
   if @is_bare_center(point) { @nesting.center + vec2(1e-6, 0.0) } else { point }
 }
 
