@@ -1,9 +1,7 @@
 # Notes
 
 ## Open questions about the spec
-- The ticket for haze doesn't say how a spiral or a zoom fades. A copy can't keep one shade there, or
-  the spiral would have a seam and the loop would jump (rules 5 and 6). So depth changes steadily
-  around a spiral and through a loop, as "Other rules" says. Is that the look that's wanted?
+None.
 
 ## Rules that must always hold
 1. An opening that doesn't shrink my scene is refused.
@@ -14,10 +12,13 @@
 5. At any tilt, my spiral has the whole number of arms that I asked for, and no seam where its turns
    meet.
 6. At any tilt, the frame after my loop's last is identical to its first, and the zoom never jumps.
-7. A run that's refused leaves my files as they were, and my scene is never overwritten.
+7. A run that's refused leaves my files as they were, and my scene is never overwritten. But a scene
+   that's piped in, or emptied by the shell, can't be protected.
 8. Haze only changes colors. It never moves or uncovers anything.
 9. In a straight poster, my own drawing keeps its exact colors, and a deeper copy is never clearer
    than the one around it.
+10. If my shapes cover the canvas with no gap, and the copy covers the opening, the canvas's color
+    never shows through, in any poster, spiral or zoom, at any size and smoothing.
 
 ## Other rules
 - Without a `copy` line, the copy is upright, and is the smallest one that covers the box around the
@@ -39,7 +40,9 @@
   refused, and so is a rect with no width or height. An opening that doubles back over all its own
   sides is accepted, and its straight poster has no copies.
 - Shapes other than the opening may reach past the canvas, and the canvas's color goes on without
-  end. Both show wherever an opening reaches past the canvas of the copy in it.
+  end. Both show wherever an opening reaches past the canvas of the copy in it, by more than
+  rounding.
+- A gap between shapes shows, even if it's one unit wide on the largest canvas.
 - A spiral keeps the drawing's place at one point straight above the point of convergence. Take the
   canvas and its first copy as squares of the same areas: that point's distance is the geometric
   mean of half their sides. On a square canvas with a centered opening, that's about halfway from
@@ -50,6 +53,7 @@
   shows that motion through its twist, and starts from that spiral's poster.
 - A zoom, like a spiral, shows whatever is in view of the larger copies around the drawing. So its
   first frame isn't always the straight poster, which has the drawing as its outermost copy.
+- Haze changes steadily around a spiral and through a loop, so that there's no seam and no jump.
 - With haze, copy k of a zoom is at depth k minus the share of the loop that has gone by. So each
   copy clears as it nears, and ends the loop with the colors that the one around it began with.
 - In a spiral, depth is as in a straight picture on the line straight above the point of convergence.

@@ -37,7 +37,8 @@ The time grows with the pixels, the samples and the shapes. On four cores, the l
 second as a poster, 13 seconds as a zoom, and 50 seconds as a spiral 9,000 pixels tall. An
 opening that's nearly as large as the canvas has many more copies. With thousands of corners in it
 or in front of it, a poster can take minutes. So can a spiral or a zoom of a copy that's placed at
-nearly 99%, if an edge all but touches the point where the copies converge.
+nearly 99%, if an edge all but touches the point where the copies converge. An opening within a few
+units of the largest canvas's width can take minutes too.
 
 ## Writing a scene
 
@@ -125,7 +126,7 @@ Above 0, the point where the copies converge has the haze's color, unless someth
 Spirals and zooms fade by as much from one copy to the next. A spiral's copies run into each other,
 so its haze thickens gradually as an arm winds inward, and tints part of your own drawing too. In a
 zoom, each copy clears gradually as it nears, so the loop still closes. Copies larger than your
-drawing have its exact colors.
+drawing have its exact colors. Haze grows faint in a tilted spiral with nearly the most arms allowed.
 
 ## What's proved
 
@@ -177,6 +178,11 @@ tested, with or without a tilt.
   is that from that place inward, the nearest copy shows, with the same limits as in a straight
   poster.
 
+The center:
+
+- Without haze, and with nothing drawn over it, it's traced from a millionth of a unit to its right.
+  No point that's over a billionth of a unit from it, across or down, is treated that way.
+
 Sizes and files:
 
 - The size that's chosen for a picture has the longer side that you asked for. Its other side is in
@@ -188,6 +194,9 @@ Sizes and files:
 ## What's only tested
 
 - Reading a scene, and deciding which points a shape holds, including the even-odd rule.
+- That the canvas's color never shows if your shapes cover the canvas and the copy covers the
+  opening. It's tested along the joins between shapes, along the edges of fitted, placed and tilted
+  copies, and at the center. So is that a real gap still shows, and what's past a copy's canvas.
 - That tracing ends, so that the opening is filled.
 - Finding a point's place in the next copy, which the rules about the nearest copy take as given.
   It's tested to take a placed copy's four corners to the canvas's, and compared with painting the
@@ -203,7 +212,7 @@ Sizes and files:
 - Which depth each point of a spiral or a zoom has, and so that each copy is one step hazier than the
   last, and clears with no jump. It's compared with painting the copies and fading each.
 - That every faded color is exactly the nearest, at every percentage and whole depth. That a sample
-  which is rounded off the center still gets the haze's color.
+  which is rounded off the center still gets the haze's color, or without haze, the color beside it.
 - That rounding doesn't show. On the largest canvas, a dot in a spiral or a zoom is in its place to
   a hundredth of a unit.
 - Which spirals a tilt forbids. That's decided in whole numbers, and tested on exact ties and on the
@@ -215,6 +224,7 @@ Sizes and files:
 - Making pixels from points, which frames are written, and that the looped frame's bytes are equal.
 - That a link to the scene is recognized as the scene, and that nothing is printed into the scene's
   file, as with `>>`.
+- Which output names are refused, and which word a mistake in a scene is blamed on.
 - That a wrong command line leaves the old picture, and that a run that's killed or can't finish
   writing leaves the old one or the whole new one.
 
