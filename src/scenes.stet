@@ -164,7 +164,7 @@ pub fn Drawing.edge_distance(self, point: Point, enough: F64 = F64.infinity()) -
   radius
 }
 
-fn top_color(layer: [Painted], point: Point) -> Color? {
+inline fn top_color(layer: [Painted], point: Point) -> Color? {
   layer.last_where(painted => painted.shape.contains(point))?.color
 }
 

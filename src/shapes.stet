@@ -1,5 +1,4 @@
 // The shapes that a scene is drawn with. x grows to the right, and y grows downward.
-import hint
 import vectors { Vec2, vec2 }
 
 // A drawing is in whole units, so that its opening can be fitted exactly. The range keeps every
@@ -137,7 +136,6 @@ fn is_left_of_side(top: Spot, bottom: Spot, point: Point) -> Bool {
   rough = (bottom.point() - top.point()).cross(point - top.point())
   if rough.abs() > doubt { return rough > 0.0 }
 
-  hint.cold_path()
   (across, down) = grains_from(top, point)
   down * (bottom.x - top.x) > across * (bottom.y - top.y)
 }
@@ -148,7 +146,6 @@ fn is_inside_circle(center: Spot, radius: Length, point: Point) -> Bool {
   rough = F64(radius * radius) - (point - center.point()).length_squared()
   if rough.abs() > doubt { return rough > 0.0 }
 
-  hint.cold_path()
   (across, down) = grains_from(center, point)
   reach = i128(radius * grains_per_unit)
   room = reach * reach - across * across - down * down
@@ -170,7 +167,10 @@ fn grains(position: F64) -> Int {
 
   claim result.abs() <= 1 << 61
 
-  (position * F64(grains_per_unit)).floor().to_int() else panic("the point is in a shape's box")
+  // With `floor` here, the compiler would work it out for every point, and not just these few.
+  scaled = position * F64(grains_per_unit)
+  count = scaled.to_int() else panic("the point is in a shape's box")
+  if F64(count) > scaled { count - 1 } else { count }
 }
 
 // How far the point is from the outline, whether it's inside or outside. If even the shape's box is

@@ -3,14 +3,13 @@
 // A point on the opening's edge is traced to the edge of that part, which is often the canvas's
 // edge too. Rounding can carry it just beyond, to a color that should be hidden. So can a tilt,
 // since an opening holds its top and left edges, and a canvas doesn't hold the other two.
-import hint
 import vectors { vec2 }
 import ./nesting { Canvas, Nesting }
-import ./shapes { Length, Outline, Point, Spot, max_coordinate }
+import ./shapes { Outline, Point, Spot, max_coordinate }
 
 pub type Window {
-  shown: Area,  // The smallest box of whole units around all that the opening shows.
   canvas: Area,
+  shown: Area,    // The smallest box of whole units around all that the opening shows.
   plain: Area,    // What those two share. Testing this first saves time.
   rounding: F64,  // The furthest that rounding can move a point from one copy to the next.
 }
@@ -65,17 +64,16 @@ fn area_before(start: Point, end: Point) -> Area {
 
 // Brings back a point of a copy that has strayed past the edge of its canvas, or of what's shown.
 pub fn Window.settle(self, point: Point) -> Point {
-  // What's beyond the opening's edge is never seen.
+  // Nothing is seen from outside the box around what the opening shows.
   claim if point == point and @shown.low.x <= @shown.high.x and @shown.low.y <= @shown.high.y {
     @shown.holds(result)
   }
 
-  // What's within it stays in place, so a gap that was drawn still shows.
+  // A point of the canvas that's in that box stays in place, so a gap that was drawn still shows.
   claim if @shown.holds(point) and @canvas.holds(point) { result == point }
 
   if @plain.holds(point) { return point }
 
-  hint.cold_path()
   on_canvas = @canvas.nearest(point)
   has_strayed = (point - on_canvas).max_abs_component() <= @rounding
   @shown.nearest(if has_strayed { on_canvas } else { point })
