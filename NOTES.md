@@ -1,8 +1,5 @@
 # Notes
 
-## Open questions about the spec
-None.
-
 ## Rules that must always hold
 1. An opening that doesn't shrink my scene is refused.
 2. The copy's top corners land where I put them, and it's always smaller than my scene, and never
@@ -21,54 +18,48 @@ None.
     never shows through, in any poster, spiral or zoom, at any size and smoothing.
 
 ## Other rules
-- Without a `copy` line, the copy is upright, and is the smallest one that covers the box around the
-  opening. It's cropped, and never stretched. It sits so that the point of convergence is as far
-  across and down the opening's box, in proportion, as it is across and down the canvas.
-- A `copy` line's points have to differ, and be at most 99% of the canvas's width apart, exactly. If
-  the opening breaks one of its own rules too, the copy is what's reported.
-- Tilt is counted clockwise, above -180 degrees and up to 180. So an upside-down copy is turned 180
-  degrees clockwise.
-- A spiral is refused if its arms times the tilt, with their signs, is a full turn or more, exactly.
-  A hidden point of convergence is reported first.
-- The point of convergence is hidden if it's behind a front shape, or on or past the opening's edge.
-  It counts as on an edge if it's within a ten-millionth of a unit. A straight poster is still
-  drawn.
-- A sample counts as that point if it's within a billionth of a unit of it, across and down.
+
+### Shapes
 - A point on a shape's edge goes with what's just to its right in the drawing, or just below it if
   the edge is level.
 - A polygon that crosses itself is filled by the even-odd rule. One whose corners are all in line is
   refused, and so is a rect with no width or height. An opening that doubles back over all its own
   sides is accepted, and its straight poster has no copies.
-- Shapes other than the opening may reach past the canvas, and the canvas's color goes on without
-  end. Both show wherever an opening reaches past the canvas of the copy in it, by more than
-  rounding.
-- A gap between shapes shows, even if it's one unit wide on the largest canvas.
+- A gap between shapes shows, even if it's one unit wide on the largest canvas. So does the strip
+  where an opening reaches past its copy's canvas, if rounding can't account for it.
+
+### The point where the copies converge
+- Without a `copy` line, that point is as far across and down the opening's box, in proportion, as
+  it is across and down the canvas.
+- It's hidden if it's behind a front shape, or on or past the opening's edge. It counts as on an edge
+  if it's within a ten-millionth of a unit.
+- A sample counts as that point if it's within a billionth of a unit of it, across and down.
+
+### Spirals and zooms
 - A spiral keeps the drawing's place at one point straight above the point of convergence. Take the
   canvas and its first copy as squares of the same areas: that point's distance is the geometric
   mean of half their sides. On a square canvas with a centered opening, that's about halfway from
   the opening to the edge. Around that point the drawing is turned by the twist. If the copy isn't
   tilted, it's shrunk there by the twist's cosine. Otherwise that factor is divided by
   1 - arms × tilt, with the tilt in turns.
-- A zoom moves into the opening, and each frame undoes an equal share of one tilt. A spiral's zoom
-  shows that motion through its twist, and starts from that spiral's poster.
-- A zoom, like a spiral, shows whatever is in view of the larger copies around the drawing. So its
-  first frame isn't always the straight poster, which has the drawing as its outermost copy.
-- Haze changes steadily around a spiral and through a loop, so that there's no seam and no jump.
-- With haze, copy k of a zoom is at depth k minus the share of the loop that has gone by. So each
-  copy clears as it nears, and ends the loop with the colors that the one around it began with.
-- In a spiral, depth is as in a straight picture on the line straight above the point of convergence.
-  A copy gets one deeper for each arm in a clockwise turn around the picture, with the arms' sign.
-  So along any line out from that point, each copy has one depth, which is one less than the last.
-- Between two whole depths, a color goes evenly from the one's to the other's, and is rounded once.
-  So even at 100, a copy comes out of the haze gradually.
-- At depth 0 or less, a copy has the drawing's exact colors. So the larger copies around the drawing
-  are never more vivid than it is.
+- Spirals and zooms show whatever is in view of the larger copies around the drawing. So a straight
+  zoom doesn't always start from the straight poster, which has the drawing as its outermost copy. A
+  spiral's zoom starts from that spiral's poster, and shows its motion through the twist.
+- Haze goes by depth. Copy k is at depth k, less the share of a zoom's loop that has gone by. In a
+  spiral, that holds on the line straight above the point of convergence, and a copy gets steadily
+  deeper from there, by one for each arm in a clockwise turn, with the arms' sign. So along any line
+  out from that point, each copy has one depth. At depth 0 or less, a copy has the drawing's exact
+  colors. Between two whole depths, a color goes evenly from the one's to the other's, even at 100%,
+  and is rounded once.
+
+### Messages and files
+- If a `copy` line and the opening both break their rules, the copy is what's reported. A hidden
+  point of convergence is reported before a spiral that the tilt forbids.
 - An unknown word at the start of a line, or after `front` or `opening`, is quoted along with what
   may come there. A line that begins with `#` is also told that comments begin with `//`.
 - An opening whose line ends in a color is told "an opening takes no color", before its numbers are
   checked.
 - `measure` rounds to four places, and never prints `-0`. It has a line for the tilt unless that's
   0.
-- The shorter side of a picture is rounded to the nearest pixel, and is at least one.
 - A run that's interrupted leaves a hidden, unfinished file beside the picture, until that picture
   is next saved.

@@ -64,7 +64,7 @@ units of the largest canvas's width can take minutes too.
 
 A spiral or a zoom needs a clear view of the point where the copies converge, so keep that point
 inside the opening, and front shapes off it. `measure` says where it is. If the opening reaches an
-edge of the canvas, place the copy yourself.
+edge of the canvas, place the copy yourself. A straight poster is drawn wherever that point is.
 
 Without haze, and with nothing drawn over it, that point takes the color that the picture has a
 millionth of a unit to its right.
