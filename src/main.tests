@@ -412,7 +412,7 @@ test "so is a spiral's, and each frame of a zoom" with scenarios {
   })
 }
 
-// Checks a square gray picture, in which each level is written as its ASCII character.
+// Checks a gray picture, in which each level is written as its ASCII character.
 fn check_grays(scene: Str, command: Str, rows: Str) {
   check_levels(scene, command, rows.lines()
     .map(row => { row.chars.map(level => "{level}".repeat(3)).join("") }))
@@ -420,10 +420,11 @@ fn check_grays(scene: Str, command: Str, rows: Str) {
 
 // The same in color, with three characters to a pixel.
 fn check_levels(scene: Str, command: Str, rows: [Text]) {
+  width = rows[0].size / 3
   with_tool(() => {
     write_file("placed", scene)
-    expect run_command("{command} placed -o - --size {rows.size} --samples 1")
-      == CommandResult { stdout: "P6\n{rows.size} {rows.size}\n255\n{rows.join("")}" }
+    expect run_command("{command} placed -o - --size {width} --samples 1")
+      == CommandResult { stdout: "P6\n{width} {rows.size}\n255\n{rows.join("")}" }
   })
 }
 
@@ -862,4 +863,144 @@ test "a gap of one unit still shows on the largest canvas" with scenarios {
     opening rect 400000,400000 450000,450000
     """
   check_grays(scene, "poster", ".LLLLLLLL\n".repeat(9))
+}
+
+test "without haze, the middle pixel has the color that's just to its right" with scenarios {
+  scene = """
+    canvas 90 90 #2e2e2e
+    polygon 50,38 90,38 90,52 50,52 #525252
+    polygon 0,0 41,0 41,90 0,90 #4c4c4c
+    opening circle 45,45 27
+    """
+  check_grays(
+    scene,
+    "poster",
+    """
+      LLLL.....
+      LLLL.....
+      LLLL.....
+      LLLL.....
+      LLLLRRRRR
+      LLLL.....
+      LLLL.....
+      LLLL.....
+      LLLL.....
+      """,
+  )
+}
+
+test "a star has a hole, and a door that's off to one side crops its copy" with scenarios {
+  scene = """
+    canvas 130 87 #2e2e2e
+    polygon 38,1 63,83 1,29 77,29 12,83 #535353
+    polygon 88,0 130,0 130,19 88,19 #3d3d3d
+    opening polygon 83,26 124,26 124,78 83,78
+    front circle 118,72 13 #464646
+    """
+  check_grays(
+    scene,
+    "poster",
+    """
+      ...........=====
+      ....S......=====
+      ....S...........
+      ....SS......===.
+      .SS...SSS...===.
+      ..S...S...SS.==.
+      ......S.......=.
+      ..SS.SS.......F.
+      ..SS..S......FFF
+      ..S..........FFF
+      ..............F.
+      """,
+  )
+}
+
+test "a spiral's haze thickens along its arms" with scenarios {
+  scene = """
+    canvas 120 120 #232323
+    polygon 0,91 120,91 120,120 0,120 #353535
+    opening circle 60,60 41
+    haze #7a7a7a 30
+    front polygon 77,62 113,62 113,83 77,83 #303030
+    """
+  check_grays(
+    scene,
+    "poster --arms -2",
+    """
+      ####%$######
+      ###'&$######
+      ##*(?><:8###
+      #,+B@PNL75##
+      #--CS][KI33#
+      #//E`ljWG11#
+      #11GWmc90000
+      #33SUac60000
+      ##CEVWYL0000
+      ##5FGIJL9000
+      #55555678550
+      555555675550
+      """,
+  )
+}
+
+test "a tilted spiral's zoom clears as it nears, and comes back to its first frame" with scenarios {
+  scene = """
+    canvas 120 120 #232323
+    polygon 0,91 120,91 120,120 0,120 #353535
+    opening circle 60,60 41
+    copy 49,17 103,48
+    haze #7a7a7a 27
+    front polygon 77,62 113,62 113,83 77,83 #303030
+    """
+  side_by_side = """
+    #####$%0 ######## #()*+,##
+    ###:;%&0 #01235## '()*+-.0
+    #779;='' ./0EG660 &'>?A./0
+    #56IM>00 --BRU700 %&=NQD00
+    #BFTJ600 ,,MXE000 $HHUO=00
+    #AADN,0* <;@KI;00 ##GFD40#
+    #21?>=<+ ;::98765 5557DC55
+    555/.=55 #)(98766 55555555
+    """
+  frames = [0, 1, 2].map(frame => {
+    grays = side_by_side.lines().map(row => row[9 * frame..9 * frame + 8]).join("")
+    "P6\n8 8\n255\n" + grays.chars.map(level => "{level}".repeat(3)).join("")
+  })
+
+  command = "zoom hazy --arms 1 --frames 3 -o - --size 8 --samples 1"
+  with_tool(() => {
+    write_file("hazy", scene)
+    expect run_command(command) == CommandResult { stdout: frames.join("") }
+    expect run_command("{command} --only 3") == CommandResult { stdout: frames[0] }
+  })
+}
+
+const hidden_center = "canvas 200 100 white\nopening rect 20,30 80,70\nfront circle 30,50 5 red\n"
+
+test "measure gives the figures of a scene whose center is hidden, and a note" with scenarios {
+  check_measured(hidden_center, "", [
+    "The copies converge at 28.5714,50.",
+    "Each is 40% of the size of the one before.",
+    "Note: a front shape hides the point where the copies converge, "
+      + "so only a straight poster can be drawn.",
+  ])
+}
+
+test "a scene whose center is hidden isn't overwritten by its poster" with scenarios {
+  with_tool(() => {
+    write_file("room.scene", hidden_center)
+    expect run_command("poster room.scene -o ./room.scene --size 8")
+      == refusal("the output would overwrite the scene")
+    expect read_file("room.scene") == hidden_center
+  })
+}
+
+test "a zoom that's named as a GIF is refused before its scene is read" with scenarios {
+  with_tool(() => {
+    expect run_command("zoom missing.scene -o loop.Gif") == CommandResult {
+      exit_code: 2,
+      stderr: "hotel: --out names another format, but pictures are only written as PPM (see --help)\n",
+    }
+  })
 }
