@@ -3,9 +3,10 @@
 import colors { Color }
 import math { tau }
 import vectors { vec2 }
+import ./centers { sight_at }
 import ./scenes { Place, Scene }
 import ./shapes { Point }
-import ./tracing { front_covers_deeper, is_from_nearest_copy, is_traced_copy_by_copy }
+import ./tracing { Start, front_covers_deeper, is_from_nearest_copy, is_traced_copy_by_copy }
 import ./winding { Arms, Frames, Polar, Source, Winding, Zoom, steps, whole, zoom_at }
 
 pub type Endless {
@@ -64,27 +65,23 @@ pub fn Endless.new(take scene: Scene, arms: Arms) -> Endless {
   }
 }
 
-// A place to trace from, and the depth in steps of the copy that stands in for the drawing there.
-data Start { place: Place, depth: Int }
-
 pub inline fn Endless.color_seen(self, point: Point, zoom: Zoom = 0) -> Color {
-  claim if @scene.haze_at_center(point) is some(color) { result == color }
+  claim if sight_at(@scene, point) is :haze(color) { result == color }
 
   // Twisting and zooming only move points, so the copies cover each other as in a straight poster.
-  claim if @untwist(@scene.off_center(point), zoom) returns start {
-    if is_traced_copy_by_copy(@scene, start.place) and @scene.haze_at_center(point) is none {
-      if tracing.find(@scene, start.place) returns found {
-        is_from_nearest_copy(@scene, start.place, found)
-          and front_covers_deeper(@scene, start.place, found.color)
-          and result == @scene.drawing.faded(found.color, start.depth + found.depth * whole)
+  claim if sight_at(@scene, point) is :traced(traced) {
+    if @untwist(traced, zoom) returns start {
+      if is_traced_copy_by_copy(@scene, start.place) {
+        if tracing.find(@scene, start.place) returns found {
+          is_from_nearest_copy(@scene, start.place, found)
+            and front_covers_deeper(@scene, start.place, found.color)
+            and result == @scene.drawing.faded(found.color, start.depth + found.depth * whole)
+        }
       }
     }
   }
 
-  if @scene.haze_at_center(point) is some(color) { return color }
-  start = @untwist(@scene.off_center(point), zoom)
-  found = tracing.find(@scene, start.place)
-  @scene.drawing.faded(found.color, start.depth + found.depth * whole)
+  tracing.color_in_picture(@scene, point, traced => @untwist(traced, zoom))
 }
 
 // A place where the straight poster has what's seen at this point, which isn't the center.

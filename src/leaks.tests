@@ -1,6 +1,7 @@
 // Each scene here is navy wherever it should be seen, so any other color has leaked through.
 import colors { Color }
 import vectors { vec2 }
+import ./centers { sight_at }
 import ./endless { Endless }
 import ./model { Shift, scene_of }
 import ./pictures { Grid }
@@ -138,7 +139,7 @@ test "one that reaches past its copy in places shows the canvas's color only the
 
   // White really does touch navy where a spike begins, and so at the center.
   points = room.points_along(scene, canvas, except: [canvas[0], canvas[2]])
-  check_opening(scene, points.filter(point => scene.off_center(point) == point))
+  check_opening(scene, points.filter(point => sight_at(scene, point) == :traced(point)))
 
   (x, y) = room.in_copy((-1, -1))
   expect tracing.color_seen(scene, vec2(F64(x), F64(y))) == colors.rgb(255, 255, 255)

@@ -1,6 +1,5 @@
 // A drawing with an opening in it, and what one copy of it shows at each point.
 import colors { Color }
-import vectors { vec2 }
 import ./hazes { Haze }
 import ./nesting { Canvas, Misfit, Nesting, Placement }
 import ./shapes { Bounds, Outline, Point, Shape }
@@ -74,50 +73,6 @@ pub fn Scene.place_in_copy(self, offset: Point) -> Place {
   claim identical(result.offset, offset)
 
   Place { point: @window.settle(@nesting.center + offset), offset }
-}
-
-// A sample that's on the center can be rounded off it, by less than this. Tracing would then give
-// it a color by chance, from a copy that's too near for a thin haze to hide.
-const center_rounding = 1e-9
-
-// Whether this is the point where the copies converge, with nothing drawn over it.
-fn Scene.is_bare_center(self, point: Point) -> Bool {
-  offset = point - @nesting.center
-  offset.x.abs() < center_rounding
-    and offset.y.abs() < center_rounding
-    and @drawing.color_at(point) is none
-}
-
-// The point to trace for this one. The center is in the opening of every copy, so none gives it a
-// color, and it takes that of a point beside it.
-pub fn Scene.off_center(self, point: Point) -> Point {
-  claim identical(result, point)
-    or (@drawing.color_at(point) is none
-      and (point.x - @nesting.center.x).abs() <= 1e-9
-      and (point.y - @nesting.center.y).abs() <= 1e-9)
-
-  claim if point - @nesting.center == vec2(0.0, 0.0) and @drawing.color_at(point) is none {
-    identical(result, @nesting.center + vec2(0.000001, 0.0))
-  }
-
-  if @is_bare_center(point) { @nesting.center + vec2(1e-6, 0.0) } else { point }
-}
-
-// The haze's color, if this is the point where the copies converge and nothing is drawn over it.
-pub fn Scene.haze_at_center(self, point: Point) -> Color? {
-  claim if result is some(color) {
-    @drawing.haze?.color == color
-      and @drawing.color_at(point) is none
-      and (point.x - @nesting.center.x).abs() <= 1e-9
-      and (point.y - @nesting.center.y).abs() <= 1e-9
-  }
-
-  claim if point - @nesting.center == vec2(0.0, 0.0) and @drawing.color_at(point) is none {
-    result == @drawing.haze?.color
-  }
-
-  haze = try @drawing.haze
-  if @is_bare_center(point) { haze.color } else { none }
 }
 
 // Returns none where the next copy shows through. Tracing calls this for each copy of each sample,
