@@ -7,7 +7,7 @@ import ./centers { sight_at }
 import ./scenes { Place, Scene }
 import ./shapes { Point }
 import ./tracing { Start, front_covers_deeper, is_from_nearest_copy, is_traced_copy_by_copy }
-import ./winding { Arms, Frames, Polar, Source, Winding, Zoom, steps, whole, zoom_at }
+import ./winding { Arms, Frames, Polar, Source, Winding, Zoom, nearest_tick, whole, zoom_at }
 
 pub type Endless {
   pub readonly scene: Scene,
@@ -75,7 +75,8 @@ pub inline fn Endless.color_seen(self, point: Point, zoom: Zoom = 0) -> Color {
         if tracing.find(@scene, start.place) returns found {
           is_from_nearest_copy(@scene, start.place, found)
             and front_covers_deeper(@scene, start.place, found.color)
-            and result == @scene.drawing.faded(found.color, start.depth + found.depth * whole)
+            and result
+              == @scene.drawing.faded(found.color, start.depth_ticks + found.copy_number * whole)
         }
       }
     }
@@ -87,14 +88,14 @@ pub inline fn Endless.color_seen(self, point: Point, zoom: Zoom = 0) -> Color {
 // A place where the straight poster has what's seen at this point, which isn't the center.
 fn Endless.untwist(self, point: Point, zoom: Zoom) -> Start {
   source = @winding.source(@polar(point - @scene.nesting.center), zoom)
-  Start { place: @place_of(source), depth: source.depth - @clear_copies * whole }
+  Start { place: @place_of(source), depth_ticks: source.depth_ticks - @clear_copies * whole }
 }
 
 // Angles go clockwise from straight up.
 fn Endless.polar(self, offset: Point) -> Polar {
   Polar {
-    reach: steps((offset.length() / @anchor).ln() / @winding.log_growth * F64(whole)),
-    angle: steps(offset.x.atan2(-offset.y) / tau * F64(whole)),
+    reach: nearest_tick((offset.length() / @anchor).ln() / @winding.log_growth * F64(whole)),
+    angle: nearest_tick(offset.x.atan2(-offset.y) / tau * F64(whole)),
   }
 }
 

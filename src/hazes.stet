@@ -33,14 +33,15 @@ pub fn Haze.new(color: Color, percent: Percent) -> Haze {
   Haze { color, percent, clarities }
 }
 
-// `depth` is in steps, with `whole` to a copy, since a spiral or a zoom has depths between copies.
-pub fn Haze.fade(self, drawn: Color, depth: Int) -> Color {
-  claim result.red() == mixed(@color.red(), drawn.red(), clarity_between(@percent, depth))
-  claim result.green() == mixed(@color.green(), drawn.green(), clarity_between(@percent, depth))
-  claim result.blue() == mixed(@color.blue(), drawn.blue(), clarity_between(@percent, depth))
+// The depth is in ticks, `whole` to a copy, since a spiral or a zoom has depths between copies.
+pub fn Haze.fade(self, drawn: Color, depth_ticks: Int) -> Color {
+  claim result.red() == mixed(@color.red(), drawn.red(), clarity_between(@percent, depth_ticks))
+  claim result.green()
+    == mixed(@color.green(), drawn.green(), clarity_between(@percent, depth_ticks))
+  claim result.blue() == mixed(@color.blue(), drawn.blue(), clarity_between(@percent, depth_ticks))
 
-  if depth <= 0 { return drawn }
-  clarity = @clarity_at(depth)
+  if depth_ticks <= 0 { return drawn }
+  clarity = @clarity_at(depth_ticks)
   colors.rgb(
     mix(@color.red(), drawn.red(), clarity),
     mix(@color.green(), drawn.green(), clarity),
@@ -50,14 +51,14 @@ pub fn Haze.fade(self, drawn: Color, depth: Int) -> Color {
 
 // This goes evenly from one copy's clarity to the next's. With a fractional power, a copy would
 // jump out of a haze of 100%.
-fn Haze.clarity_at(self, depth: Int) -> Clarity {
-  require depth >= 0
+fn Haze.clarity_at(self, depth_ticks: Int) -> Clarity {
+  require depth_ticks >= 0
 
-  claim result == clarity_between(@percent, depth)
+  claim result == clarity_between(@percent, depth_ticks)
 
-  nearer = @clarity_of_copy(depth / whole)
-  deeper = @clarity_of_copy(depth / whole + 1)
-  nearer - Int(i128(nearer - deeper) * (depth % whole) / whole)
+  nearer = @clarity_of_copy(depth_ticks / whole)
+  deeper = @clarity_of_copy(depth_ticks / whole + 1)
+  nearer - Int(i128(nearer - deeper) * (depth_ticks % whole) / whole)
 }
 
 fn Haze.clarity_of_copy(self, copies: Size) -> Clarity {
@@ -120,10 +121,11 @@ spec fn clarity_after(percent: Percent, copies: Int) -> Int {
   if copies <= 0 { clear } else { clarity_after(percent, copies - 1) * (100 - percent) / 100 }
 }
 
-spec fn clarity_between(percent: Percent, depth: Int) -> Int {
-  if depth <= 0 { return clear }
-  nearer = clarity_after(percent, depth / whole)
-  nearer - (nearer - clarity_after(percent, depth / whole + 1)) * (depth % whole) / whole
+spec fn clarity_between(percent: Percent, depth_ticks: Int) -> Int {
+  if depth_ticks <= 0 { return clear }
+  nearer = clarity_after(percent, depth_ticks / whole)
+  nearer
+    - (nearer - clarity_after(percent, depth_ticks / whole + 1)) * (depth_ticks % whole) / whole
 }
 
 spec fn mixed(haze: Int, drawn: Int, clarity: Int) -> Int {

@@ -40,6 +40,6 @@ test "between two copies a color fades evenly, even at 100%" {
 }
 
 test "the drawing and the copies around it keep their colors" {
-  depth = each(0, -1, -whole, Int.min_value())
-  expect Haze(black, each(1, 100)).fade(white, depth) == white
+  depth_ticks = each(0, -1, -whole, Int.min_value())
+  expect Haze(black, each(1, 100)).fade(white, depth_ticks) == white
 }

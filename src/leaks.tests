@@ -73,8 +73,8 @@ fn Room.points_along(self, scene: Scene, outline: [Cell], except: [Cell] = []) -
       if step == 0 and except.has(outline[i]) { continue }
       point = from + (corners[(i + 1) % corners.size] - from) * (F64(step) / 7.0)
       points.push(point)
-      for depth in [1.0, 2.0] {
-        points.push(center + model.deeper(scene, point - center, depth))
+      for copies in [1.0, 2.0] {
+        points.push(center + model.deeper(scene, point - center, copies))
       }
     }
   }
@@ -152,9 +152,9 @@ test "a gap of one unit shows in each copy of the largest canvas, even at its ed
     rect 200001,0 999999,1000000 navy
     opening rect 499500,499500 500500,500500
     """)
-  (depth, gap) = (each(0.0, 1.0, 2.0), each(0.5, 200_000.5, 999_999.5))
+  (copies, gap) = (each(0.0, 1.0, 2.0), each(0.5, 200_000.5, 999_999.5))
   is_navy = [gap, gap + (500_000.0 - gap).sign()].map(x => {
-    offset = model.deeper(scene, vec2(x - 500_000.0, 0.0), depth)
+    offset = model.deeper(scene, vec2(x - 500_000.0, 0.0), copies)
     tracing.color_seen(scene, scene.nesting.center + offset) == navy
   })
 

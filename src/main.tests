@@ -393,7 +393,7 @@ fn drawn_porch(command: Str, options: Str) -> List<List<u8>> {
 
 test "a straight poster's file is what painting the copies gives" with scenarios {
   scene = model.scene_of(porch)
-  painted = porch_pixels(point => model.paint(scene, point, 0, model.depth(scene)))
+  painted = porch_pixels(point => model.paint(scene, point, 0, model.copies_to_paint(scene)))
   with_tool(() => { expect drawn_porch("poster", "") == [painted] })
 }
 

@@ -94,7 +94,7 @@ fn center_of(scene: Scene) -> Point {
   placement = scene.drawing.placement else return scene.nesting.center
   edge = top_edge(scene)
   var point = vec2(0.0, 0.0)
-  for _ in 0..4 * depth(scene) {
+  for _ in 0..4 * copies_to_paint(scene) {
     point = placement.top_left.point() + edge * point.x + vec2(-edge.y, edge.x) * point.y
   }
 
@@ -134,11 +134,11 @@ pub fn paint(scene: Scene, point: Point, outermost: Int, deepest: Int) -> Color?
   paint_offset(scene, point - center_of(scene), outermost, deepest)?.color
 }
 
-// A color as it was drawn, and the depth of the copy that painted it.
+// A color as it was drawn, and how many copies deep it's seen, which needn't be a whole number.
 pub data Stroke { color: Color, depth: F64 }
 
 pub fn poster_stroke(scene: Scene, point: Point) -> Stroke? {
-  paint_offset(scene, point - center_of(scene), 0, depth(scene))
+  paint_offset(scene, point - center_of(scene), 0, copies_to_paint(scene))
 }
 
 fn paint_offset(scene: Scene, offset: Point, outermost: Int, deepest: Int) -> Stroke? {
@@ -189,7 +189,7 @@ pub fn is_faded(seen: Color, stroke: Stroke?, percent: Percent) -> Bool {
 }
 
 // Enough copies to shrink the scene 100,000 times, which is smaller than any probe's distance.
-pub fn depth(scene: Scene) -> Int {
+pub fn copies_to_paint(scene: Scene) -> Int {
   (0.00001.ln() / size_of(scene).ln()).ceil().to_int() else panic("it shrinks")
 }
 
@@ -224,7 +224,12 @@ pub fn paint_frame(scene: Scene, arms: Int, zoom: F64, point: Point) -> Color? {
 pub fn frame_stroke(scene: Scene, arms: Int, zoom: F64, point: Point) -> Stroke? {
   zoomed = deeper(scene, untwist(scene, arms, point), zoom)
   level = ((zoomed.length() / anchor(scene)).ln() / size_of(scene).ln()).to_int_clamped()
-  stroke = try paint_offset(scene, zoomed, level - 3 * depth(scene), level + 3 * depth(scene))
+  stroke = try paint_offset(
+    scene,
+    zoomed,
+    level - 3 * copies_to_paint(scene),
+    level + 3 * copies_to_paint(scene),
+  )
   offset = point - center_of(scene)
   Stroke { ..stroke, depth: stroke.depth + F64(arms) * offset.x.atan2(-offset.y) / tau - zoom }
 }

@@ -63,9 +63,9 @@ fn Grid.pixel(self, x: Int, y: Int, color_at: pure fn(Point) -> Color) -> [u8; 3
 // The square of samples is turned a little, so that no two share a row or a column. That gives a
 // nearly level or upright edge many more shades.
 fn Grid.sample_point(self, x: Int, y: Int, across: Int, down: Int) -> Point {
-  steps = F64(@samples * @samples)
-  right = (F64(across * @samples + down) + 0.5) / steps
-  below = (F64(down * @samples + @samples - 1 - across) + 0.5) / steps
+  count = F64(@samples * @samples)
+  right = (F64(across * @samples + down) + 0.5) / count
+  below = (F64(down * @samples + @samples - 1 - across) + 0.5) / count
   vec2(
     (F64(x) + right) * (F64(@canvas.width) / F64(@width)),
     (F64(y) + below) * (F64(@canvas.height) / F64(@height)),

@@ -95,11 +95,11 @@ pub inline fn Drawing.color_at(self, point: Point) -> Color? {
 }
 
 // A color of the drawing, as it looks at this depth. See `Haze.fade`.
-pub fn Drawing.faded(self, drawn: Color, depth: Int) -> Color {
-  claim if @haze is none or depth <= 0 { result == drawn }
-  claim if @haze is some(haze) { result == haze.fade(drawn, depth) }
+pub fn Drawing.faded(self, drawn: Color, depth_ticks: Int) -> Color {
+  claim if @haze is none or depth_ticks <= 0 { result == drawn }
+  claim if @haze is some(haze) { result == haze.fade(drawn, depth_ticks) }
 
-  if @haze is some(haze) { haze.fade(drawn, depth) } else { drawn }
+  if @haze is some(haze) { haze.fade(drawn, depth_ticks) } else { drawn }
 }
 
 // The radius around the point within which the next copy shows through. It's 0 if it doesn't here.

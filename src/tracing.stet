@@ -7,10 +7,10 @@ import ./shapes { Point }
 import ./winding { whole }
 
 // A color as it was drawn, and the copy that it was found in. The drawing itself is copy 0.
-pub data Found { color: Color, depth: Int }
+pub data Found { color: Color, copy_number: Int }
 
-// A place to trace from, and the depth in steps of the copy that stands in for the drawing there.
-pub data Start { place: Place, depth: Int }
+// A place to trace from, and the depth of the copy that stands in for the drawing there.
+pub data Start { place: Place, depth_ticks: Int }
 
 // The color at this point, when the drawing is the outermost copy. A poster is about 4% quicker
 // with this inline.
@@ -31,11 +31,11 @@ pub inline fn color_seen(scene: Scene, point: Point) -> Color {
   // Haze only changes the color that was found, by the depth of its copy.
   claim if sight_at(scene, point) is :traced(traced) {
     if find(scene, scene.place_at(traced)) returns found {
-      result == scene.drawing.faded(found.color, found.depth * whole)
+      result == scene.drawing.faded(found.color, found.copy_number * whole)
     }
   }
 
-  color_in_picture(scene, point, traced => Start { place: scene.place_at(traced), depth: 0 })
+  color_in_picture(scene, point, traced => Start { place: scene.place_at(traced), depth_ticks: 0 })
 }
 
 // The color at this point of any picture. A poster, a spiral and a zoom's frame differ only in
@@ -50,7 +50,7 @@ pub inline fn color_in_picture(
     :traced(traced) => {
       start = start_of(traced)
       found = find(scene, start.place)
-      scene.drawing.faded(found.color, start.depth + found.depth * whole)
+      scene.drawing.faded(found.color, start.depth_ticks + found.copy_number * whole)
     }
   }
 }
@@ -58,7 +58,7 @@ pub inline fn color_in_picture(
 // What shows at `start`, which may only be the center if something is drawn over it.
 pub inline fn find(scene: Scene, start: Place) -> Found {
   claim if scene.drawing.color_at(start.point) is some(color) {
-    result == Found { color, depth: 0 }
+    result == Found { color, copy_number: 0 }
   }
 
   // Each copy covers the deeper ones, wherever it has a wall or a front shape.
@@ -72,14 +72,14 @@ pub inline fn find(scene: Scene, start: Place) -> Found {
 
   if scene.drawing.color_at(start.point) is some(color) {
     proof only_one_is_nearest(scene, start, 0, color)
-    return Found { color, depth: 0 }
+    return Found { color, copy_number: 0 }
   }
 
   find_through_opening(scene, start)
 }
 
 // The next copy shows at this point what the drawing has further from the center. So each step
-// moves outward, and the walk ends no later than when it leaves the opening.
+// to a deeper copy moves outward, and the walk ends no later than when it leaves the opening.
 fn find_through_opening(scene: Scene, start: Place) -> Found {
   require start.offset != vec2(0.0, 0.0)
   proved require scene.drawing.color_at(start.point) is none
@@ -88,19 +88,19 @@ fn find_through_opening(scene: Scene, start: Place) -> Found {
 
   if leaps(scene) { return find_by_leaps(scene, start) }
 
-  var offset = start.offset, depth = 0
+  var offset = start.offset, copy_number = 0
   loop {
-    // The walk has reached copy `depth`.
-    invariant identical(offset, offset_in_copy(scene, start, depth))
+    // The walk has reached copy `copy_number`.
+    invariant identical(offset, offset_in_copy(scene, start, copy_number))
 
     // Every copy so far has let the next show through.
-    invariant is_in_view(scene, start, depth + 1)
+    invariant is_in_view(scene, start, copy_number + 1)
 
     offset = scene.nesting.enlarge(offset)
-    depth += 1
+    copy_number += 1
     if scene.drawing.color_at(scene.place_in_copy(offset).point) is some(color) {
-      proof only_one_is_nearest(scene, start, depth, color)
-      return Found { color, depth }
+      proof only_one_is_nearest(scene, start, copy_number, color)
+      return Found { color, copy_number }
     }
   }
 }
@@ -115,27 +115,27 @@ fn leaps(scene: Scene) -> Bool {
 
 // This has a loop of its own, so that a walk that only steps doesn't pay to prepare for leaps.
 fn find_by_leaps(scene: Scene, start: Place) -> Found {
-  var offset = start.offset, depth = 0.0
+  var offset = start.offset, copy_number = 0.0
   loop {
-    steps = leap(scene, offset)
-    offset = offset * scene.nesting.growth().pow(steps)
-    depth += steps
+    copies = leap(scene, offset)
+    offset = offset * scene.nesting.growth().pow(copies)
+    copy_number += copies
     if scene.drawing.color_at(scene.place_in_copy(offset).point) is some(color) {
-      return Found { color, depth: depth.to_int() else panic("a leap is finite") }
+      return Found { color, copy_number: copy_number.to_int() else panic("a leap is finite") }
     }
   }
 }
 
-// As many steps as fit in the clear space around the point, or else one. An opening that barely
+// As many copies as fit in the clear space around the point, or else one. An opening that barely
 // shrinks the scene would otherwise take millions of steps for each pixel.
 fn leap(scene: Scene, offset: Point) -> F64 {
   growth = scene.nesting.growth()
 
   // Measuring to every side of every shape would cost far more than the steps that it saves.
-  one_step = offset.length() * (growth - 1.0)
-  room = scene.drawing.edge_distance(scene.nesting.center + offset, enough: one_step)
-  steps = ((room / offset.length()).log1p() / growth.ln()).floor()
-  max(steps, 1.0)
+  to_next_copy = offset.length() * (growth - 1.0)
+  room = scene.drawing.edge_distance(scene.nesting.center + offset, enough: to_next_copy)
+  copies = ((room / offset.length()).log1p() / growth.ln()).floor()
+  max(copies, 1.0)
 }
 
 // The claims about deeper copies leave out the center, which is the same point in all of them, and
@@ -148,22 +148,23 @@ pub spec fn is_traced_copy_by_copy(scene: Scene, start: Place) -> Bool {
 
 // Whether this is the nearest copy that has a color at `start`, and that color.
 pub spec fn is_from_nearest_copy(scene: Scene, start: Place, found: Found) -> Bool {
-  every depth: Size {
-    if is_in_view(scene, start, depth) and color_in_copy(scene, start, depth) is some(drawn) {
-      found.color == drawn and found.depth == depth
+  every copy_number: Size {
+    if is_in_view(scene, start, copy_number)
+        and color_in_copy(scene, start, copy_number) is some(drawn) {
+      found.color == drawn and found.copy_number == copy_number
     }
   }
 }
 
 // Where any copy has a front shape, the color is that shape's, or else it's from a nearer copy.
 pub spec fn front_covers_deeper(scene: Scene, start: Place, color: Color) -> Bool {
-  every depth: Size {
+  every copy_number: Size {
     every at, front in scene.drawing.foreground {
-      if is_on_top(scene.drawing.foreground, at, point_in_copy(scene, start, depth)) {
-        if is_in_view(scene, start, depth) {
+      if is_on_top(scene.drawing.foreground, at, point_in_copy(scene, start, copy_number)) {
+        if is_in_view(scene, start, copy_number) {
           color == front.color
         } else {
-          any nearer in 0..depth { color_in_copy(scene, start, nearer) == color }
+          any nearer in 0..copy_number { color_in_copy(scene, start, nearer) == color }
         }
       }
     }
@@ -171,29 +172,31 @@ pub spec fn front_covers_deeper(scene: Scene, start: Place, color: Color) -> Boo
 }
 
 // Whether every nearer copy lets this one show through at `start`. The drawing itself is copy 0.
-spec fn is_in_view(scene: Scene, start: Place, depth: Int) -> Bool {
-  every nearer in 0..depth { color_in_copy(scene, start, nearer) is none }
+spec fn is_in_view(scene: Scene, start: Place, copy_number: Int) -> Bool {
+  every nearer in 0..copy_number { color_in_copy(scene, start, nearer) is none }
 }
 
-spec fn color_in_copy(scene: Scene, start: Place, depth: Int) -> Color? {
-  scene.drawing.color_at(point_in_copy(scene, start, depth))
+spec fn color_in_copy(scene: Scene, start: Place, copy_number: Int) -> Color? {
+  scene.drawing.color_at(point_in_copy(scene, start, copy_number))
 }
 
 // The point of the drawing that this copy has at `start`.
-spec fn point_in_copy(scene: Scene, start: Place, depth: Int) -> Point {
-  if depth == 0 { return start.point }
-  scene.place_in_copy(offset_in_copy(scene, start, depth)).point
+spec fn point_in_copy(scene: Scene, start: Place, copy_number: Int) -> Point {
+  if copy_number == 0 { return start.point }
+  scene.place_in_copy(offset_in_copy(scene, start, copy_number)).point
 }
 
-spec fn offset_in_copy(scene: Scene, start: Place, depth: Int) -> Point {
-  if depth <= 0 { return start.offset }
-  scene.nesting.enlarge(offset_in_copy(scene, start, depth - 1))
+spec fn offset_in_copy(scene: Scene, start: Place, copy_number: Int) -> Point {
+  if copy_number <= 0 { return start.offset }
+  scene.nesting.enlarge(offset_in_copy(scene, start, copy_number - 1))
 }
 
-proof fn only_one_is_nearest(scene: Scene, start: Place, depth: Int, color: Color) {
-  require depth >= 0, is_in_view(scene, start, depth), color_in_copy(scene, start, depth) == color
+proof fn only_one_is_nearest(scene: Scene, start: Place, copy_number: Int, color: Color) {
+  require copy_number >= 0,
+    is_in_view(scene, start, copy_number),
+    color_in_copy(scene, start, copy_number) == color
 
-  claim is_from_nearest_copy(scene, start, Found { color, depth })
+  claim is_from_nearest_copy(scene, start, Found { color, copy_number })
 }
 
 proof fn nearest_copy_is_in_front(scene: Scene, start: Place, found: Found) {
@@ -202,8 +205,8 @@ proof fn nearest_copy_is_in_front(scene: Scene, start: Place, found: Found) {
   claim front_covers_deeper(scene, start, found.color)
 
   // If a copy is hidden, the first one that hides it is in view, and so gives the color.
-  prove every depth: Size {
-    is_in_view(scene, start, depth)
-      or any nearer in 0..depth { color_in_copy(scene, start, nearer) == found.color }
+  prove every copy_number: Size {
+    is_in_view(scene, start, copy_number)
+      or any nearer in 0..copy_number { color_in_copy(scene, start, nearer) == found.color }
   }
 }

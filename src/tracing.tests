@@ -48,7 +48,7 @@ test "however it's rounded, the center has the color beside it, unless it's draw
 
 fn check_against_painting(scene: Scene) {
   for point in model.probes(scene) {
-    expect model.paint(scene, point, 0, model.depth(scene)) == color_seen(scene, point)
+    expect model.paint(scene, point, 0, model.copies_to_paint(scene)) == color_seen(scene, point)
   }
 }
 
@@ -99,16 +99,18 @@ test "past the copy's canvas are the shapes drawn past its edges, on the canvas'
 }
 
 test "a front shape is found in its own copy, and the wall behind it in the next" {
-  depth = each(0..40)
-  found = [13.0, 16.0].map(x => found_at(scene_of(room), vec2(40.0 + x * 0.5.powi(depth), 40.0)))
-  expect found == [Found { color: red, depth: depth + 1 }, Found { color: blue, depth }]
+  copy_number = each(0..40)
+  found =
+    [13.0, 16.0].map(x => found_at(scene_of(room), vec2(40.0 + x * 0.5.powi(copy_number), 40.0)))
+  expect found
+    == [Found { color: red, copy_number: copy_number + 1 }, Found { color: blue, copy_number }]
 }
 
 test "a leap counts the copies that it passes over" {
   scene = scene_of("canvas 1000000 1000000 white\nopening circle 500000,500000 499999")
-  depth = each(1, 2, 3, 100, 12_345, 5_000_000)
-  radius = 499_999.0 * 0.999998.pow(F64(depth) - 0.5)
-  expect found_at(scene, vec2(500_000.0 + radius, 500_000.0)) == Found { color: white, depth }
+  copy_number = each(1, 2, 3, 100, 12_345, 5_000_000)
+  radius = 499_999.0 * 0.999998.pow(F64(copy_number) - 0.5)
+  expect found_at(scene, vec2(500_000.0 + radius, 500_000.0)) == Found { color: white, copy_number }
 }
 
 fn check_against_hazy_painting(scene: Scene, percent: Percent) {

@@ -1,14 +1,14 @@
-// The arithmetic of the spiral and the zoom, in whole steps so that they repeat exactly.
+// The arithmetic of the spiral and the zoom, in whole ticks so that they repeat exactly.
 //
 // A position is a reach, which is the logarithm of its distance from the center, and an angle. The
 // endless picture repeats with each copy along the one, and with each turn along the other. A
 // spiral slants the two, so that going once around also goes a whole number of copies outward.
 //
 // A tilted copy is turned as well as shrunk. So an angle in the drawing is counted from a curve
-// that turns along with the copies, and both directions still repeat in whole steps.
+// that turns along with the copies, and both directions still repeat in whole ticks.
 import math { tau }
 
-// The steps in one copy, and in one turn.
+// The ticks in one copy, and in one turn. Every reach and angle here is a number of ticks.
 pub const whole = 1 << 32
 
 pub type Fraction = Int where 0 <= it < whole
@@ -23,8 +23,8 @@ pub type Angle = Int where -whole <= it <= whole
 
 pub data Polar { reach: Reach, angle: Angle }
 
-// A position within one copy and one turn, and how deep in the picture that copy is seen, in steps.
-pub data Source { reach: Fraction, angle: Fraction, depth: Int }
+// A position within one copy and one turn, and how deep in the picture that copy is seen.
+pub data Source { reach: Fraction, angle: Fraction, depth_ticks: Int }
 
 // How far the view has moved into the opening, up to one whole copy.
 pub type Zoom = Int where 0 <= it <= whole
@@ -60,7 +60,7 @@ pub fn Winding.source(self, seen: Polar, zoom: Zoom) -> Source {
   }
 
   // Depth is a whole number of copies, but for what the turn has added and the zoom has taken off.
-  claim (result.depth - @arms * seen.angle + zoom) % whole == 0
+  claim (result.depth_ticks - @arms * seen.angle + zoom) % whole == 0
 
   reach = (@unwound_reach(seen) - zoom).floor_mod(whole)
   Source {
@@ -69,7 +69,7 @@ pub fn Winding.source(self, seen: Polar, zoom: Zoom) -> Source {
 
     // Counting copies would leave a seam after a turn, and a jump after a loop. This is that count
     // plus the part of a copy that the turn and the zoom have made so far, which has neither.
-    depth: reach - @copies_out(seen.reach),
+    depth_ticks: reach - @copies_out(seen.reach),
   }
 }
 
@@ -78,16 +78,18 @@ fn Winding.unwound_reach(self, seen: Polar) -> Int { @copies_out(seen.reach) + @
 // One turn of a spiral goes less than a turn around the drawing, by the tilts of the copies that it
 // crosses. To keep angles true, going outward has to fall short by the same share.
 fn Winding.copies_out(self, reach: Reach) -> Int {
-  if @tilt == 0.0 { reach } else { steps(F64(reach) * (1.0 - @tilt_around())) }
+  if @tilt == 0.0 { reach } else { nearest_tick(F64(reach) * (1.0 - @tilt_around())) }
 }
 
 fn Winding.turn_at(self, reach: Reach) -> Int {
   // This drops the whole turns just as `floor_mod` would, and is several times as quick.
   turns = F64(reach) * @turns_per_copy() / F64(whole)
-  steps((turns - turns.floor()) * F64(whole))
+  nearest_tick((turns - turns.floor()) * F64(whole))
 }
 
-pub fn steps(amount: F64) -> Int { amount.round().to_int() else panic("a position is finite") }
+pub fn nearest_tick(amount: F64) -> Int {
+  amount.round().to_int() else panic("a position is finite")
+}
 
 // Frames are numbered from 0, so frame number `frames` is the one after the loop's last.
 pub fn zoom_at(frame: Int, frames: Frames) -> Zoom {
@@ -99,7 +101,7 @@ pub fn zoom_at(frame: Int, frames: Frames) -> Zoom {
 pub proof fn zoom_is_steady(frame: Int, frames: Frames) {
   require 0 <= frame < frames
 
-  // The loop goes exactly one copy deep, and each frame does its share of that, to within a step.
+  // The loop goes exactly one copy deep, and each frame does its share of that, to within a tick.
   claim zoom_at(0, frames) == 0 and zoom_at(frames, frames) == whole
   claim (zoom_at(frame + 1, frames) - zoom_at(frame, frames) - whole / frames) is 0 | 1
 }

@@ -7,8 +7,8 @@ fn is_near(a: Fraction, b: Fraction) -> Bool { min((a - b).abs(), whole - (a - b
 test "one arm gives the twist of Escher's Print Gallery" {
   start = Polar { reach: 12345, angle: 67890 }
   repeat = Polar {
-    reach: start.reach + steps(22.5836845286.ln() / 256.0.ln() * F64(whole)),
-    angle: start.angle + steps(157.6255960832 / 360.0 * F64(whole)),
+    reach: start.reach + nearest_tick(22.5836845286.ln() / 256.0.ln() * F64(whole)),
+    angle: start.angle + nearest_tick(157.6255960832 / 360.0 * F64(whole)),
   }
 
   expect is_near(print_gallery.source(repeat, 0).reach, print_gallery.source(start, 0).reach)
@@ -21,6 +21,6 @@ test "with no arms, nothing is twisted" (reach: i32, angle: i32) {
   expect straight.source(Polar { reach, angle }, 0) == Source {
     reach: Int(reach).floor_mod(whole),
     angle: Int(angle).floor_mod(whole),
-    depth: -Int(reach).floor_div(whole) * whole,
+    depth_ticks: -Int(reach).floor_div(whole) * whole,
   }
 }

@@ -21,7 +21,7 @@ pub type Window {
 data Area { low: Point, high: Point }
 
 pub fn Window.new(size: Canvas, opening: Outline, copies: Nesting) -> Window {
-  // A step rounds about ten times, and magnifies what it rounds.
+  // A step to the next copy rounds about ten times, and magnifies what it rounds.
   rounding = 2e-15 * (F64(max_coordinate) + copies.center.length()) * copies.growth()
   traced = traced_area(opening, copies)
   shown = area_before(
