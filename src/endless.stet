@@ -7,7 +7,9 @@ import ./centers { sight_at }
 import ./scenes { Place, Scene }
 import ./shapes { Point }
 import ./tracing { Start, front_covers_deeper, is_from_nearest_copy, is_traced_copy_by_copy }
-import ./winding { Arms, Frames, Polar, Source, Winding, Zoom, nearest_tick, whole, zoom_at }
+import ./winding {
+  Arms, Frames, Polar, Progress, Source, Winding, nearest_tick, progress_at, whole,
+}
 
 pub type Endless {
   pub readonly scene: Scene,
@@ -65,12 +67,12 @@ pub fn Endless.new(take scene: Scene, arms: Arms) -> Endless {
   }
 }
 
-pub inline fn Endless.color_seen(self, point: Point, zoom: Zoom = 0) -> Color {
+pub inline fn Endless.color_seen(self, point: Point, progress: Progress = 0) -> Color {
   claim if sight_at(@scene, point) is :haze(color) { result == color }
 
   // Twisting and zooming only move points, so the copies cover each other as in a straight poster.
   claim if sight_at(@scene, point) is :traced(traced) {
-    if @untwist(traced, zoom) returns start {
+    if @untwist(traced, progress) returns start {
       if is_traced_copy_by_copy(@scene, start.place) {
         if tracing.find(@scene, start.place) returns found {
           is_from_nearest_copy(@scene, start.place, found)
@@ -82,12 +84,12 @@ pub inline fn Endless.color_seen(self, point: Point, zoom: Zoom = 0) -> Color {
     }
   }
 
-  tracing.color_in_picture(@scene, point, traced => @untwist(traced, zoom))
+  tracing.color_in_picture(@scene, point, traced => @untwist(traced, progress))
 }
 
 // A place where the straight poster has what's seen at this point, which isn't the center.
-fn Endless.untwist(self, point: Point, zoom: Zoom) -> Start {
-  source = @winding.source(@polar(point - @scene.nesting.center), zoom)
+fn Endless.untwist(self, point: Point, progress: Progress) -> Start {
+  source = @winding.source(@polar(point - @scene.nesting.center), progress)
   Start { place: @place_of(source), depth_ticks: source.depth_ticks - @clear_copies * whole }
 }
 
@@ -110,7 +112,7 @@ fn Endless.place_of(self, source: Source) -> Place {
 
 // The frame after the loop's last has the same color as its first, at every point.
 pub proof fn loop_closes(endless: Endless, frames: Frames, point: Point) {
-  claim if endless.color_seen(point, zoom_at(0, frames)) returns first {
-    if endless.color_seen(point, zoom_at(frames, frames)) returns again { again == first }
+  claim if endless.color_seen(point, progress_at(0, frames)) returns first {
+    if endless.color_seen(point, progress_at(frames, frames)) returns again { again == first }
   }
 }

@@ -9,7 +9,7 @@ fn check_against_painting(scene: Scene, arms: Arms, endless: Endless) {
   for i, point in model.probes(scene).first_items(40) {
     frame = i % 5
     expect model.paint_frame(scene, arms, F64(frame) / 5.0, point)
-      == endless.color_seen(point, zoom_at(frame, 5))
+      == endless.color_seen(point, progress_at(frame, 5))
   }
 }
 
@@ -107,7 +107,7 @@ test "each frame is the first one, magnified and turned about the center" {
   turn = vec2((k * log_factor).cos(), (k * log_factor).sin())
   for point in model.probes(model.lobby()) {
     moved = center + (point - center).rotate(turn) * log_factor.exp()
-    expect endless.color_seen(moved, zoom_at(frame, 6)) == endless.color_seen(point, 0)
+    expect endless.color_seen(moved, progress_at(frame, 6)) == endless.color_seen(point, 0)
   }
 }
 
@@ -115,7 +115,7 @@ test "each frame is the first one, magnified and turned about the center" {
 fn check_larger_copies_are_clear(endless: Endless) {
   center = endless.scene.nesting.center
   for i, point in model.probes(endless.scene) {
-    place = endless.untwist(point, zoom_at(i % 7, 7)).place
+    place = endless.untwist(point, progress_at(i % 7, 7)).place
     for level in 1..6 {
       in_larger = center + model.deeper(endless.scene, place.offset, F64(level))
       expect endless.scene.drawing.color_at(in_larger) is none
@@ -156,7 +156,7 @@ test "a circle stays round in a zoom through a pinhole by the canvas's edge" {
     outward = vec2(F64(degrees).to_radians().cos(), F64(degrees).to_radians().sin())
     seen = [799.0, 801.0].map(radius => {
       drawn = vec2(1000.0, 500000.0) + outward * radius
-      zoom.color_seen(center + (drawn - center) * 1e6.pow(5.0 / 12.0), zoom_at(5, 12))
+      zoom.color_seen(center + (drawn - center) * 1e6.pow(5.0 / 12.0), progress_at(5, 12))
     })
 
     expect seen == [red, colors.rgb(255, 255, 255)]
@@ -187,7 +187,7 @@ fn check_dot_is_sharp(left: Int, side: Int, front: Str) {
     outward = vec2(F64(i).cos(), F64(i).sin())
     is_red = [0.99, 1.01].map(radius => {
       point = shown_at(endless, F64(i) / 12.0, vec2(F64(x), 500_000.0) + outward * radius)
-      endless.color_seen(point, zoom_at(i, 12)) == red
+      endless.color_seen(point, progress_at(i, 12)) == red
     })
 
     expect is_red == [true, false]
@@ -280,8 +280,14 @@ test "at any tilt, a spiral keeps its anchor, and turns a small square there by 
 }
 
 // Whether a frame's point is traced from this offset, or from the same place in another copy.
-fn is_same_place(endless: Endless, shown: Point, zoom: Zoom, offset: Point, error: F64) -> Bool {
-  place = endless.untwist(shown, zoom).place
+fn is_same_place(
+  endless: Endless,
+  shown: Point,
+  progress: Progress,
+  offset: Point,
+  error: F64,
+) -> Bool {
+  place = endless.untwist(shown, progress).place
   copies = ((place.offset.length() / offset.length()).ln() / endless.winding.log_growth).round()
   (model.deeper(endless.scene, place.offset, copies) - offset).length() < error
 }
@@ -291,9 +297,9 @@ test "each step of a loop undoes an equal share of the size and the tilt, with n
   endless = Endless(each_tilted_study(), each(0, 1, -2))
   frame = each(0..7)
   for point in model.probes(endless.scene) {
-    place = endless.untwist(point, zoom_at(frame, 7)).place
+    place = endless.untwist(point, progress_at(frame, 7)).place
     next = model.deeper(endless.scene, place.offset, 1.0 / 7.0)
-    expect is_same_place(endless, point, zoom_at((frame + 1) % 7, 7), next, 1e-6)
+    expect is_same_place(endless, point, progress_at((frame + 1) % 7, 7), next, 1e-6)
   }
 }
 
@@ -320,7 +326,7 @@ test "with a tilt too, the finest detail is true to a hundredth of a unit" {
     outward = vec2(F64(i).cos(), F64(i).sin())
     is_red = [0.99, 1.01].map(radius => {
       point = shown_at(endless, F64(i) / 12.0, vec2(100_000.0, 700_000.0) + outward * radius)
-      endless.color_seen(point, zoom_at(i, 12)) == red
+      endless.color_seen(point, progress_at(i, 12)) == red
     })
 
     expect is_red == [true, false]
@@ -331,7 +337,7 @@ fn check_against_hazy_painting(scene: Scene, arms: Arms, percent: Percent) {
   endless = Endless(model.hazy(scene, percent), arms) catch _ { return }
   for i, point in model.probes(scene).first_items(40) {
     stroke = model.frame_stroke(scene, arms, F64(i % 6) / 5.0, point)
-    expect model.is_faded(endless.color_seen(point, zoom_at(i % 6, 5)), stroke, percent)
+    expect model.is_faded(endless.color_seen(point, progress_at(i % 6, 5)), stroke, percent)
   }
 }
 
@@ -357,10 +363,12 @@ fn each_bare_room() -> Scene { tilted(scene_of(bare), each((50, 0), (40, 30), (0
 
 test "along any line toward the center, each copy is flat, and one step hazier than the last" {
   endless = Endless(model.hazy(each_bare_room(), 25), each(-3, 0, 1, 2))
-  (angle, zoom) = (each(0.3, 2.0, 4.5), zoom_at(each(0, 1, 2), 3))
+  (angle, progress) = (each(0.3, 2.0, 4.5), progress_at(each(0, 1, 2), 3))
   var left = List.filled_by(400, i => {
     offset = vec2(angle.cos(), angle.sin()) * 500.0 * 0.95.powi(i)
-    F64(model.mist.red() - endless.color_seen(endless.scene.nesting.center + offset, zoom).red())
+    F64(
+      model.mist.red() - endless.color_seen(endless.scene.nesting.center + offset, progress).red()
+    )
   })
 
   // The first step is short, since the larger copies are no clearer than the drawing.
@@ -389,7 +397,7 @@ test "a copy comes out of the haze a little in each frame, even at 100%" {
   endless = Endless(model.hazy(each_bare_room(), each(10, 99, 100)), 0)
   seen = List.filled_by(101, frame => {
     offset = model.deeper(endless.scene, vec2(7.0, 5.0), F64(frame) / -50.0)
-    endless.color_seen(endless.scene.nesting.center + offset, zoom_at(frame % 50, 50))
+    endless.color_seen(endless.scene.nesting.center + offset, progress_at(frame % 50, 50))
   })
 
   expect seen[0] != seen[100] and seen[100] == colors.rgb(0, 0, 0)
@@ -398,7 +406,7 @@ test "a copy comes out of the haze a little in each frame, even at 100%" {
 
 test "the center of a hazy spiral or zoom has the haze's color" {
   endless = Endless(model.hazy(scene_of(bare), 1), each(0, 2))
-  expect endless.color_seen(vec2(50.0, 50.0), zoom_at(each(0..=3), 3)) == model.mist
+  expect endless.color_seen(vec2(50.0, 50.0), progress_at(each(0..=3), 3)) == model.mist
 }
 
 test "without haze, it has the color beside it, however it's rounded" (
@@ -410,9 +418,9 @@ test "without haze, it has the color beside it, however it's rounded" (
   scene = each(some(fitted), model.placed(fitted, placing, 0.1)) else return
   endless = Endless(scene, arms) catch _ { return }
   for frame in 0..3 {
-    beside = endless.color_seen(scene.nesting.center + vec2(1e-6, 0.0), zoom_at(frame, 3))
+    beside = endless.color_seen(scene.nesting.center + vec2(1e-6, 0.0), progress_at(frame, 3))
     for point in model.center_samples(scene) {
-      expect endless.color_seen(point, zoom_at(frame, 3)) == beside
+      expect endless.color_seen(point, progress_at(frame, 3)) == beside
     }
   }
 }

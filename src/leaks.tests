@@ -8,7 +8,7 @@ import ./pictures { Grid }
 import ./scenes { Scene }
 import ./shapes { Point }
 import ./tracing
-import ./winding { zoom_at }
+import ./winding { progress_at }
 
 const navy = colors.rgb(0, 0, 128)
 
@@ -112,7 +112,7 @@ test "nor does it anywhere in a poster, a spiral or a zoom" (plan: Plan, size: F
   check_picture(grid, point => tracing.color_seen(scene, point))
   for frame, arms in [0, 0, 1, -1] {
     endless = Endless(scene, arms) catch :by_edge { return }
-    check_picture(grid, point => endless.color_seen(point, zoom_at(frame % 2, 2)))
+    check_picture(grid, point => endless.color_seen(point, progress_at(frame % 2, 2)))
   }
 }
 

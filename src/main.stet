@@ -12,11 +12,12 @@ import ./winding { Arms, Frames }
 
 // Makes a scene contain itself forever.
 type Command =
-  | poster(scene: cli.File, Poster)    // draw one picture
-  | zoom(scene: cli.File, Zoom)        // draw a looping zoom, as one PPM image after another
-  | measure(scene: cli.File, Measure)  // print where the copies converge, and the spiral's twist
+  | poster(scene: cli.File, PosterOptions)  // draw one picture
+  | zoom(scene: cli.File, ZoomOptions)      // draw a looping zoom, as one PPM image after another
+  // print where the copies converge, and the spiral's twist
+  | measure(scene: cli.File, MeasureOptions)
 
-data Poster {
+data PosterOptions {
   out: cli.FileOrDash,   // the PPM file to write
   arms: Arms = 0,        // the spiral's arms: 0 is straight, and below 0 winds the other way
   size: Pixels = 1600,   // pixels along the longer side
@@ -25,7 +26,7 @@ data Poster {
   where not names_other_format(out.text()),
     "--out names another format, but pictures are only written as PPM"
 
-data Zoom {
+data ZoomOptions {
   out: cli.FileOrDash,   // the PPM file to write
   arms: Arms = 0,        // the spiral's arms: 0 is straight, and below 0 winds the other way
   size: Pixels = 640,    // pixels along the longer side
@@ -37,14 +38,14 @@ data Zoom {
     not names_other_format(out.text()),
     "--out names another format, but pictures are only written as PPM"
 
-data Measure {
+data MeasureOptions {
   arms: Arms = 1,  // the spiral's arms
 }
 
 Command is cli.Cli
-Poster is cli.Cli { out as "-o --out" }
-Zoom is cli.Cli { out as "-o --out" }
-Measure is cli.Cli
+PosterOptions is cli.Cli { out as "-o --out" }
+ZoomOptions is cli.Cli { out as "-o --out" }
+MeasureOptions is cli.Cli
 
 const other_endings: List<Text> = [
   ".svg", ".png", ".jpg", ".jpeg", ".gif", ".webp", ".tif", ".tiff", ".bmp", ".pdf", ".mp4",
@@ -107,7 +108,7 @@ fn save(scene_path: Path, out: Path?, draw: fn(fn([u8]) fails io.Error) fails io
   }
 }
 
-fn poster(file: cli.File, options: Poster) {
+fn poster(file: cli.File, options: PosterOptions) {
   scene = read_scene(file)
   spiral: Endless? = if options.arms == 0 { none } else { make_endless(file, scene, options.arms) }
   grid = Grid(scene.drawing.canvas, options.size, options.samples)
@@ -120,20 +121,20 @@ fn poster(file: cli.File, options: Poster) {
   })
 }
 
-fn zoom(file: cli.File, options: Zoom) {
+fn zoom(file: cli.File, options: ZoomOptions) {
   scene = read_scene(file)
   endless = make_endless(file, scene, options.arms)
   grid = Grid(scene.drawing.canvas, options.size, options.samples)
   (first, last) = if options.only is some(frame) { (frame, frame) } else { (0, options.frames - 1) }
   save(file.path(), options.out.path(), add => {
     for frame in first..=last {
-      depth = winding.zoom_at(frame, options.frames)
-      grid.write_ppm(point => endless.color_seen(point, depth), add)
+      progress = winding.progress_at(frame, options.frames)
+      grid.write_ppm(point => endless.color_seen(point, progress), add)
     }
   })
 }
 
-fn measure(file: cli.File, options: Measure) {
+fn measure(file: cli.File, options: MeasureOptions) {
   text = report.measurements(read_scene(file), options.arms)
   save(file.path(), none, add => add(text))
 }

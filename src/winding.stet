@@ -26,8 +26,8 @@ pub data Polar { reach: Reach, angle: Angle }
 // A position within one copy and one turn, and how deep in the picture that copy is seen.
 pub data Source { reach: Fraction, angle: Fraction, depth_ticks: Int }
 
-// How far the view has moved into the opening, up to one whole copy.
-pub type Zoom = Int where 0 <= it <= whole
+// How many ticks a zoom has moved into the opening, up to one whole copy.
+pub type Progress = Int where 0 <= it <= whole
 
 pub type Frames = Int where 1 <= it <= 1_000_000
 
@@ -53,16 +53,16 @@ pub fn Winding.turns_per_copy(self) -> F64 {
 }
 
 // Where the straight picture has what the spiral shows at `seen`.
-pub fn Winding.source(self, seen: Polar, zoom: Zoom) -> Source {
-  claim (@unwound_reach(seen) - zoom - result.reach) % whole == 0
+pub fn Winding.source(self, seen: Polar, progress: Progress) -> Source {
+  claim (@unwound_reach(seen) - progress - result.reach) % whole == 0
   claim if @tilt == 0.0 {
-    (seen.reach + @arms * seen.angle - zoom - result.reach) % whole == 0
+    (seen.reach + @arms * seen.angle - progress - result.reach) % whole == 0
   }
 
   // Depth is a whole number of copies, but for what the turn has added and the zoom has taken off.
-  claim (result.depth_ticks - @arms * seen.angle + zoom) % whole == 0
+  claim (result.depth_ticks - @arms * seen.angle + progress) % whole == 0
 
-  reach = (@unwound_reach(seen) - zoom).floor_mod(whole)
+  reach = (@unwound_reach(seen) - progress).floor_mod(whole)
   Source {
     reach,
     angle: (seen.angle - @turn_at(seen.reach)).floor_mod(whole),
@@ -92,7 +92,7 @@ pub fn nearest_tick(amount: F64) -> Int {
 }
 
 // Frames are numbered from 0, so frame number `frames` is the one after the loop's last.
-pub fn zoom_at(frame: Int, frames: Frames) -> Zoom {
+pub fn progress_at(frame: Int, frames: Frames) -> Progress {
   require 0 <= frame <= frames
 
   frame * whole / frames
@@ -102,21 +102,21 @@ pub proof fn zoom_is_steady(frame: Int, frames: Frames) {
   require 0 <= frame < frames
 
   // The loop goes exactly one copy deep, and each frame does its share of that, to within a tick.
-  claim zoom_at(0, frames) == 0 and zoom_at(frames, frames) == whole
-  claim (zoom_at(frame + 1, frames) - zoom_at(frame, frames) - whole / frames) is 0 | 1
+  claim progress_at(0, frames) == 0 and progress_at(frames, frames) == whole
+  claim (progress_at(frame + 1, frames) - progress_at(frame, frames) - whole / frames) is 0 | 1
 }
 
 // A zoom moves each point only along the curve that turns with the copies, by as much as it has
 // gone. So a frame's share of the tilt is the same as its share of the size.
-pub proof fn zoom_follows_the_tilt(winding: Winding, seen: Polar, zoom: Zoom) {
+pub proof fn zoom_follows_the_tilt(winding: Winding, seen: Polar, progress: Progress) {
   claim if winding.source(seen, 0) returns first {
-    if winding.source(seen, zoom) returns later {
-      later.angle == first.angle and (first.reach - zoom - later.reach) % whole == 0
+    if winding.source(seen, progress) returns later {
+      later.angle == first.angle and (first.reach - progress - later.reach) % whole == 0
     }
   }
 }
 
-pub proof fn turns_meet(winding: Winding, before: Polar, after: Polar, zoom: Zoom) {
+pub proof fn turns_meet(winding: Winding, before: Polar, after: Polar, progress: Progress) {
   require after.reach == before.reach, after.angle == before.angle + whole
 
   // Going once around crosses exactly as many copies as there are arms.
@@ -125,7 +125,7 @@ pub proof fn turns_meet(winding: Winding, before: Polar, after: Polar, zoom: Zoo
   }
 
   // It comes back to the same place in the drawing, at the same depth, so there's no seam.
-  claim if winding.source(before, zoom) returns place {
-    if winding.source(after, zoom) returns again { again == place }
+  claim if winding.source(before, progress) returns place {
+    if winding.source(after, progress) returns again { again == place }
   }
 }
