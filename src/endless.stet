@@ -4,7 +4,7 @@ import colors { Color }
 import math { tau }
 import vectors { vec2 }
 import ./centers { sight_at }
-import ./scenes { Place, Scene }
+import ./scenes { Scene, Waypoint }
 import ./shapes { Point }
 import ./tracing { Start, front_covers_deeper, is_from_nearest_copy, is_traced_copy_by_copy }
 import ./winding {
@@ -73,10 +73,10 @@ pub inline fn Endless.color_seen(self, point: Point, progress: Progress = 0) -> 
   // Twisting and zooming only move points, so the copies cover each other as in a straight poster.
   claim if sight_at(@scene, point) is :traced(traced) {
     if @untwist(traced, progress) returns start {
-      if is_traced_copy_by_copy(@scene, start.place) {
-        if tracing.find(@scene, start.place) returns found {
-          is_from_nearest_copy(@scene, start.place, found)
-            and front_covers_deeper(@scene, start.place, found.color)
+      if is_traced_copy_by_copy(@scene, start.waypoint) {
+        if tracing.find(@scene, start.waypoint) returns found {
+          is_from_nearest_copy(@scene, start.waypoint, found)
+            and front_covers_deeper(@scene, start.waypoint, found.color)
             and result
               == @scene.drawing.faded(found.color, start.depth_ticks + found.copy_number * whole)
         }
@@ -87,10 +87,10 @@ pub inline fn Endless.color_seen(self, point: Point, progress: Progress = 0) -> 
   tracing.color_in_picture(@scene, point, traced => @untwist(traced, progress))
 }
 
-// A place where the straight poster has what's seen at this point, which isn't the center.
+// Where the straight poster has what's seen at this point, which isn't the center.
 fn Endless.untwist(self, point: Point, progress: Progress) -> Start {
   source = @winding.source(@polar(point - @scene.nesting.center), progress)
-  Start { place: @place_of(source), depth_ticks: source.depth_ticks - @clear_copies * whole }
+  Start { waypoint: @waypoint_of(source), depth_ticks: source.depth_ticks - @clear_copies * whole }
 }
 
 // Angles go clockwise from straight up.
@@ -103,11 +103,11 @@ fn Endless.polar(self, offset: Point) -> Polar {
 
 // Chooses the ring just outside the clear radius. Every larger copy is clear there, so the drawing
 // can be traced as if it were the outermost.
-fn Endless.place_of(self, source: Source) -> Place {
+fn Endless.waypoint_of(self, source: Source) -> Waypoint {
   copies_out = F64(source.reach) / F64(whole)
   radius = @clear_radius * (copies_out * @winding.log_growth).exp()
   angle = (F64(source.angle) / F64(whole) + (@clear_angle - copies_out * @winding.tilt)) * tau
-  @scene.place_in_copy(vec2(angle.sin(), -angle.cos()) * radius)
+  @scene.settled_waypoint(vec2(angle.sin(), -angle.cos()) * radius)
 }
 
 // The frame after the loop's last has the same color as its first, at every point.

@@ -115,9 +115,9 @@ test "each frame is the first one, magnified and turned about the center" {
 fn check_larger_copies_are_clear(endless: Endless) {
   center = endless.scene.nesting.center
   for i, point in model.probes(endless.scene) {
-    place = endless.untwist(point, progress_at(i % 7, 7)).place
+    waypoint = endless.untwist(point, progress_at(i % 7, 7)).waypoint
     for level in 1..6 {
-      in_larger = center + model.deeper(endless.scene, place.offset, F64(level))
+      in_larger = center + model.deeper(endless.scene, waypoint.offset, F64(level))
       expect endless.scene.drawing.color_at(in_larger) is none
     }
   }
@@ -275,21 +275,21 @@ test "at any tilt, a spiral keeps its anchor, and turns a small square there by 
   shrink = twist.cos() / (1.0 - F64(spiral.winding.arms) * spiral.winding.tilt)
   for side in [vec2(0.0, 0.0), vec2(0.001, 0.0), vec2(0.0, 0.001)] {
     shown = anchor + side.rotate(vec2(twist.cos(), twist.sin())) * shrink
-    expect is_same_place(spiral, shown, 0, anchor + side - spiral.scene.nesting.center, 1e-6)
+    expect is_traced_from(spiral, shown, 0, anchor + side - spiral.scene.nesting.center, 1e-6)
   }
 }
 
 // Whether a frame's point is traced from this offset, or from the same place in another copy.
-fn is_same_place(
+fn is_traced_from(
   endless: Endless,
   shown: Point,
   progress: Progress,
   offset: Point,
   error: F64,
 ) -> Bool {
-  place = endless.untwist(shown, progress).place
-  copies = ((place.offset.length() / offset.length()).ln() / endless.winding.log_growth).round()
-  (model.deeper(endless.scene, place.offset, copies) - offset).length() < error
+  waypoint = endless.untwist(shown, progress).waypoint
+  copies = ((waypoint.offset.length() / offset.length()).ln() / endless.winding.log_growth).round()
+  (model.deeper(endless.scene, waypoint.offset, copies) - offset).length() < error
 }
 
 // The last step is from the loop's last frame back to its first.
@@ -297,9 +297,9 @@ test "each step of a loop undoes an equal share of the size and the tilt, with n
   endless = Endless(each_tilted_study(), each(0, 1, -2))
   frame = each(0..7)
   for point in model.probes(endless.scene) {
-    place = endless.untwist(point, progress_at(frame, 7)).place
-    next = model.deeper(endless.scene, place.offset, 1.0 / 7.0)
-    expect is_same_place(endless, point, progress_at((frame + 1) % 7, 7), next, 1e-6)
+    waypoint = endless.untwist(point, progress_at(frame, 7)).waypoint
+    next = model.deeper(endless.scene, waypoint.offset, 1.0 / 7.0)
+    expect is_traced_from(endless, point, progress_at((frame + 1) % 7, 7), next, 1e-6)
   }
 }
 

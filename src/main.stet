@@ -77,8 +77,8 @@ type Failure = refused(Text) | read_failed(Text) | write_failed(Text)
 fn read_scene(file: cli.File) -> Scene {
   text = io.read_text(file.path()) catch e { fail Failure.read_failed("{e}") }
   drawing = scene_file.parse(text) catch e {
-    place = if e.line is some(line) { "{file.text()}:{line}" } else { "{file.text()}" }
-    fail Failure.refused("{place}: {e.message}")
+    location = if e.line is some(line) { "{file.text()}:{line}" } else { "{file.text()}" }
+    fail Failure.refused("{location}: {e.message}")
   }
 
   Scene(drawing) catch misfit { fail Failure.refused("{file.text()}: {misfit.message}") }

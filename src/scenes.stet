@@ -24,9 +24,10 @@ pub type Scene { pub readonly drawing: Drawing, pub readonly nesting: Nesting, w
   claim @drawing.opening.bounds.right - @drawing.opening.bounds.left < @drawing.canvas.width
   claim @drawing.opening.bounds.bottom - @drawing.opening.bounds.top < @drawing.canvas.height
 
-// A point of the drawing, and its offset from the center. Tracing magnifies the offset, and with it
-// any rounding, so it's kept apart from the point, which has far fewer digits near the center.
-pub type Place { pub readonly point: Point, pub readonly offset: Point }
+// A point of the drawing that tracing visits, and its offset from the center. Tracing magnifies the
+// offset, and with it any rounding, so it's kept apart from the point, which has far fewer digits
+// near the center.
+pub type Waypoint { pub readonly point: Point, pub readonly offset: Point }
 
 pub fn Scene.new(take drawing: Drawing) -> Scene {
   // These are about the outline that was drawn, and don't rely on its box.
@@ -61,18 +62,19 @@ pub fn Scene.new(take drawing: Drawing) -> Scene {
   Scene { nesting: copies, drawing, window }
 }
 
-pub fn Scene.place_at(self, point: Point) -> Place {
+pub fn Scene.waypoint_at(self, point: Point) -> Waypoint {
   claim identical(result.point, point) and identical(result.offset, point - @nesting.center)
 
-  Place { point, offset: point - @nesting.center }
+  Waypoint { point, offset: point - @nesting.center }
 }
 
-// The place at this offset from the center, in a copy that's seen through the opening.
-pub fn Scene.place_in_copy(self, offset: Point) -> Place {
+// The waypoint at this offset from the center, in a copy that's seen through the opening. If its
+// point has strayed past an edge, it's moved back, as `Window.settle` says. Its offset never is.
+pub fn Scene.settled_waypoint(self, offset: Point) -> Waypoint {
   claim identical(result.point, @window.settle(@nesting.center + offset))
   claim identical(result.offset, offset)
 
-  Place { point: @window.settle(@nesting.center + offset), offset }
+  Waypoint { point: @window.settle(@nesting.center + offset), offset }
 }
 
 // Returns none where the next copy shows through. Tracing calls this for each copy of each sample,

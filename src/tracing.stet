@@ -2,15 +2,15 @@
 import colors { Color }
 import vectors { vec2 }
 import ./centers { sight_at }
-import ./scenes { Place, Scene, is_on_top }
+import ./scenes { Scene, Waypoint, is_on_top }
 import ./shapes { Point }
 import ./winding { whole }
 
 // A color as it was drawn, and the copy that it was found in. The drawing itself is copy 0.
 pub data Found { color: Color, copy_number: Int }
 
-// A place to trace from, and the depth of the copy that stands in for the drawing there.
-pub data Start { place: Place, depth_ticks: Int }
+// Where tracing starts, and the depth of the copy that stands in for the drawing there.
+pub data Start { waypoint: Waypoint, depth_ticks: Int }
 
 // The color at this point, when the drawing is the outermost copy. A poster is about 4% quicker
 // with this inline.
@@ -30,12 +30,15 @@ pub inline fn color_seen(scene: Scene, point: Point) -> Color {
 
   // Haze only changes the color that was found, by the depth of its copy.
   claim if sight_at(scene, point) is :traced(traced) {
-    if find(scene, scene.place_at(traced)) returns found {
+    if find(scene, scene.waypoint_at(traced)) returns found {
       result == scene.drawing.faded(found.color, found.copy_number * whole)
     }
   }
 
-  color_in_picture(scene, point, traced => Start { place: scene.place_at(traced), depth_ticks: 0 })
+  color_in_picture(scene, point, traced => Start {
+    waypoint: scene.waypoint_at(traced),
+    depth_ticks: 0,
+  })
 }
 
 // The color at this point of any picture. A poster, a spiral and a zoom's frame differ only in
@@ -49,14 +52,14 @@ pub inline fn color_in_picture(
     :haze(color) => color
     :traced(traced) => {
       start = start_of(traced)
-      found = find(scene, start.place)
+      found = find(scene, start.waypoint)
       scene.drawing.faded(found.color, start.depth_ticks + found.copy_number * whole)
     }
   }
 }
 
 // What shows at `start`, which may only be the center if something is drawn over it.
-pub inline fn find(scene: Scene, start: Place) -> Found {
+pub inline fn find(scene: Scene, start: Waypoint) -> Found {
   claim if scene.drawing.color_at(start.point) is some(color) {
     result == Found { color, copy_number: 0 }
   }
@@ -80,7 +83,7 @@ pub inline fn find(scene: Scene, start: Place) -> Found {
 
 // The next copy shows at this point what the drawing has further from the center. So each step
 // to a deeper copy moves outward, and the walk ends no later than when it leaves the opening.
-fn find_through_opening(scene: Scene, start: Place) -> Found {
+fn find_through_opening(scene: Scene, start: Waypoint) -> Found {
   require start.offset != vec2(0.0, 0.0)
   proved require scene.drawing.color_at(start.point) is none
 
@@ -98,7 +101,7 @@ fn find_through_opening(scene: Scene, start: Place) -> Found {
 
     offset = scene.nesting.enlarge(offset)
     copy_number += 1
-    if scene.drawing.color_at(scene.place_in_copy(offset).point) is some(color) {
+    if scene.drawing.color_at(scene.settled_waypoint(offset).point) is some(color) {
       proof only_one_is_nearest(scene, start, copy_number, color)
       return Found { color, copy_number }
     }
@@ -114,13 +117,13 @@ fn leaps(scene: Scene) -> Bool {
 }
 
 // This has a loop of its own, so that a walk that only steps doesn't pay to prepare for leaps.
-fn find_by_leaps(scene: Scene, start: Place) -> Found {
+fn find_by_leaps(scene: Scene, start: Waypoint) -> Found {
   var offset = start.offset, copy_number = 0.0
   loop {
     copies = leap(scene, offset)
     offset = offset * scene.nesting.growth().pow(copies)
     copy_number += copies
-    if scene.drawing.color_at(scene.place_in_copy(offset).point) is some(color) {
+    if scene.drawing.color_at(scene.settled_waypoint(offset).point) is some(color) {
       return Found { color, copy_number: copy_number.to_int() else panic("a leap is finite") }
     }
   }
@@ -140,14 +143,14 @@ fn leap(scene: Scene, offset: Point) -> F64 {
 
 // The claims about deeper copies leave out the center, which is the same point in all of them, and
 // the fitted copies that shrink so little that the walk leaps.
-pub spec fn is_traced_copy_by_copy(scene: Scene, start: Place) -> Bool {
+pub spec fn is_traced_copy_by_copy(scene: Scene, start: Waypoint) -> Bool {
   start.offset != vec2(0.0, 0.0)
     and (scene.drawing.placement is not none
       or 100 * scene.nesting.scale.across <= 95 * scene.nesting.scale.under)
 }
 
 // Whether this is the nearest copy that has a color at `start`, and that color.
-pub spec fn is_from_nearest_copy(scene: Scene, start: Place, found: Found) -> Bool {
+pub spec fn is_from_nearest_copy(scene: Scene, start: Waypoint, found: Found) -> Bool {
   every copy_number: Size {
     if is_in_view(scene, start, copy_number)
         and color_in_copy(scene, start, copy_number) is some(drawn) {
@@ -157,7 +160,7 @@ pub spec fn is_from_nearest_copy(scene: Scene, start: Place, found: Found) -> Bo
 }
 
 // Where any copy has a front shape, the color is that shape's, or else it's from a nearer copy.
-pub spec fn front_covers_deeper(scene: Scene, start: Place, color: Color) -> Bool {
+pub spec fn front_covers_deeper(scene: Scene, start: Waypoint, color: Color) -> Bool {
   every copy_number: Size {
     every at, front in scene.drawing.foreground {
       if is_on_top(scene.drawing.foreground, at, point_in_copy(scene, start, copy_number)) {
@@ -172,26 +175,26 @@ pub spec fn front_covers_deeper(scene: Scene, start: Place, color: Color) -> Boo
 }
 
 // Whether every nearer copy lets this one show through at `start`. The drawing itself is copy 0.
-spec fn is_in_view(scene: Scene, start: Place, copy_number: Int) -> Bool {
+spec fn is_in_view(scene: Scene, start: Waypoint, copy_number: Int) -> Bool {
   every nearer in 0..copy_number { color_in_copy(scene, start, nearer) is none }
 }
 
-spec fn color_in_copy(scene: Scene, start: Place, copy_number: Int) -> Color? {
+spec fn color_in_copy(scene: Scene, start: Waypoint, copy_number: Int) -> Color? {
   scene.drawing.color_at(point_in_copy(scene, start, copy_number))
 }
 
 // The point of the drawing that this copy has at `start`.
-spec fn point_in_copy(scene: Scene, start: Place, copy_number: Int) -> Point {
+spec fn point_in_copy(scene: Scene, start: Waypoint, copy_number: Int) -> Point {
   if copy_number == 0 { return start.point }
-  scene.place_in_copy(offset_in_copy(scene, start, copy_number)).point
+  scene.settled_waypoint(offset_in_copy(scene, start, copy_number)).point
 }
 
-spec fn offset_in_copy(scene: Scene, start: Place, copy_number: Int) -> Point {
+spec fn offset_in_copy(scene: Scene, start: Waypoint, copy_number: Int) -> Point {
   if copy_number <= 0 { return start.offset }
   scene.nesting.enlarge(offset_in_copy(scene, start, copy_number - 1))
 }
 
-proof fn only_one_is_nearest(scene: Scene, start: Place, copy_number: Int, color: Color) {
+proof fn only_one_is_nearest(scene: Scene, start: Waypoint, copy_number: Int, color: Color) {
   require copy_number >= 0,
     is_in_view(scene, start, copy_number),
     color_in_copy(scene, start, copy_number) == color
@@ -199,7 +202,7 @@ proof fn only_one_is_nearest(scene: Scene, start: Place, copy_number: Int, color
   claim is_from_nearest_copy(scene, start, Found { color, copy_number })
 }
 
-proof fn nearest_copy_is_in_front(scene: Scene, start: Place, found: Found) {
+proof fn nearest_copy_is_in_front(scene: Scene, start: Waypoint, found: Found) {
   require is_from_nearest_copy(scene, start, found)
 
   claim front_covers_deeper(scene, start, found.color)

@@ -14,7 +14,7 @@ const room = """
   front rect 54,0 58,80 blue
   """
 
-fn found_at(scene: Scene, point: Point) -> Found { find(scene, scene.place_at(point)) }
+fn found_at(scene: Scene, point: Point) -> Found { find(scene, scene.waypoint_at(point)) }
 
 test "the drawing comes back in each copy, at half the size" {
   shrink = 0.5.powi(each(0..40))

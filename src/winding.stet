@@ -125,7 +125,7 @@ pub proof fn turns_meet(winding: Winding, before: Polar, after: Polar, progress:
   }
 
   // It comes back to the same place in the drawing, at the same depth, so there's no seam.
-  claim if winding.source(before, progress) returns place {
-    if winding.source(after, progress) returns again { again == place }
+  claim if winding.source(before, progress) returns first {
+    if winding.source(after, progress) returns again { again == first }
   }
 }
