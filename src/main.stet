@@ -12,40 +12,57 @@ import ./winding { Arms, Frames }
 
 // Makes a scene contain itself forever.
 type Command =
-  | poster(scene: cli.File, PosterOptions)  // draw one picture
-  | zoom(scene: cli.File, ZoomOptions)      // draw a looping zoom, as one PPM image after another
+  // draw one picture
+  | poster(scene: cli.File, PosterOptions)
+  // draw a looping zoom, as one PPM image after another
+  | zoom(scene: cli.File, ZoomOptions)
   // print where the copies converge, and the spiral's twist
   | measure(scene: cli.File, MeasureOptions)
 
-data PosterOptions {
-  out: cli.FileOrDash,   // the PPM file to write
-  arms: Arms = 0,        // the spiral's arms: 0 is straight, and below 0 winds the other way
-  size: Pixels = 1600,   // pixels along the longer side
-  samples: Samples = 3,  // smooth each pixel with N by N samples
+// The options that a poster and a zoom share.
+data PictureOptions<default_size> {
+  // the PPM file to write
+  out: cli.FileOrDash,
+  // the spiral's arms: 0 is straight, and below 0 winds the other way
+  arms: Arms = 0,
+  // pixels along the longer side
+  size: Pixels = default_size,
+  // smooth each pixel with N by N samples
+  samples: Samples = 3,
 }
-  where not names_other_format(out.text()),
-    "--out names another format, but pictures are only written as PPM"
+
+type PosterOptions = PictureOptions<1600>
 
 data ZoomOptions {
-  out: cli.FileOrDash,   // the PPM file to write
-  arms: Arms = 0,        // the spiral's arms: 0 is straight, and below 0 winds the other way
-  size: Pixels = 640,    // pixels along the longer side
-  samples: Samples = 3,  // smooth each pixel with N by N samples
-  frames: Frames = 48,   // the frames in the loop
-  only: Size?,           // draw just frame N, counting from 0
-}
-  where (only else 0) <= frames, "--only is above --frames",
-    not names_other_format(out.text()),
-    "--out names another format, but pictures are only written as PPM"
+  picture: PictureOptions<640>,
+  frames: Frames = 48,  // the frames in the loop
+  only: Size?,          // draw just frame N, counting from 0
+} where (only else 0) <= frames, "--only is above --frames"
 
 data MeasureOptions {
   arms: Arms = 1,  // the spiral's arms
 }
 
 Command is cli.Cli
-PosterOptions is cli.Cli { out as "-o --out" }
-ZoomOptions is cli.Cli { out as "-o --out" }
+PictureOptions<default_size> is cli.Cli { out as "-o --out" }
+ZoomOptions is cli.Cli
 MeasureOptions is cli.Cli
+
+fn read_command() -> Command {
+  command = cli.read<Command>("hotel")
+  out = match command {
+    :poster(_, options) => options.out
+    :zoom(_, options) => options.picture.out
+    :measure(_, _) => return command
+  }
+
+  // As a `where` on PictureOptions, this would be reported ahead of a wrong --frames or --only.
+  if names_other_format(out.text()) {
+    fail cli.invalid("hotel", "--out names another format, but pictures are only written as PPM")
+  }
+
+  command
+}
 
 const other_endings: List<Text> = [
   ".svg", ".png", ".jpg", ".jpeg", ".gif", ".webp", ".tif", ".tiff", ".bmp", ".pdf", ".mp4",
@@ -123,10 +140,10 @@ fn poster(file: cli.File, options: PosterOptions) {
 
 fn zoom(file: cli.File, options: ZoomOptions) {
   scene = read_scene(file)
-  endless = make_endless(file, scene, options.arms)
-  grid = Grid(scene.drawing.canvas, options.size, options.samples)
+  endless = make_endless(file, scene, options.picture.arms)
+  grid = Grid(scene.drawing.canvas, options.picture.size, options.picture.samples)
   (first, last) = if options.only is some(frame) { (frame, frame) } else { (0, options.frames - 1) }
-  save(file.path(), options.out.path(), add => {
+  save(file.path(), options.picture.out.path(), add => {
     for frame in first..=last {
       progress = winding.progress_at(frame, options.frames)
       grid.write_ppm(point => endless.color_seen(point, progress), add)
@@ -155,7 +172,7 @@ fn report_error(exit_code: u8, message: Str) -> u8 {
 }
 
 fn main() -> u8 {
-  command = cli.read<Command>("hotel") catch e { return cli.report(e) }
+  command = read_command() catch e { return cli.report(e) }
   run(command) catch failure {
     return match failure {
       :refused(message) => report_error(1, message)

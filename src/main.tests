@@ -180,6 +180,14 @@ test "each other format's name is refused, in any case, before anything is read 
   })
 }
 
+test "a wrong option is reported ahead of another format's name" with scenarios {
+  option = each("--size", "--frames", "--only")
+  with_tool(() => {
+    result = run_command("zoom room -o out.png {option} 2000000")
+    expect result.exit_code == 2 and result.stderr.starts_with("hotel: {option} ")
+  })
+}
+
 test "any other name gets a PPM" with scenarios {
   command = each("poster room", "zoom room --frames 1")
   with_tool(() => {
