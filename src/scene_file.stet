@@ -1,6 +1,6 @@
 // Reads a drawing from its text. README.md describes the format.
 import colors { Color }
-import ./hazes { Haze, Percent }
+import ./hazes { Haze }
 import ./nesting { Canvas, Placement }
 import ./scenes { Drawing, Painted }
 import ./shapes { Coordinate, Length, Shape, Spot, max_coordinate }
@@ -14,15 +14,18 @@ type Statement =
   | canvas(Canvas, ground: Color)
   | opening(Shape)
   | placement(Placement)
-  | haze(Haze?)
+  | haze(HazeLine)
   | backdrop(Painted)
   | foreground(Painted)
+
+// Unlike a Haze, this may be of 0%.
+data HazeLine { color: Color, percent: Int } where 0 <= percent <= 100
 
 type ShapeKind = circle | rect | polygon
 
 pub fn parse(text: Str) -> Drawing {
   var sheet: (Canvas, Color)? = none, opening: Shape? = none, placement: Placement? = none
-  var haze: Haze? = none, has_haze_line = false
+  var haze_line: HazeLine? = none
   var backdrop = List<Painted>(), foreground = List<Painted>()
   for index, line in text.trim_prefix("\u{feff}").lines() {
     (code, _) = line.cut_text("//")
@@ -35,11 +38,11 @@ pub fn parse(text: Str) -> Drawing {
       :canvas(_, _) if sheet is not none => fail repeated("canvas", index + 1)
       :opening(_) if opening is not none => fail repeated("opening", index + 1)
       :placement(_) if placement is not none => fail repeated("copy", index + 1)
-      :haze(_) if has_haze_line => fail repeated("haze", index + 1)
+      :haze(_) if haze_line is not none => fail repeated("haze", index + 1)
       :canvas(canvas, ground) => sheet = (canvas, ground)
       :opening(shape) => opening = shape
       :placement(corners) => placement = corners
-      :haze(given) => (haze, has_haze_line) = (given, true)
+      :haze(given) => haze_line = given
       :backdrop(painted) => backdrop.push(painted)
       :foreground(painted) => foreground.push(painted)
     }
@@ -53,8 +56,13 @@ pub fn parse(text: Str) -> Drawing {
     opening: opening else fail missing("opening"),
     foreground,
     placement,
-    haze,
+    haze: haze_line?.haze(),
   }
+}
+
+// Returns none at 0%, which changes nothing.
+fn HazeLine.haze(self) -> Haze? {
+  if @percent == 0 { none } else { Haze(@color, @percent) }
 }
 
 fn repeated(keyword: Str, line: Int) -> Mistake {
@@ -78,7 +86,9 @@ fn parse_statement(words: [Str]) -> Statement {
       :placement(Placement { top_left: parse_spot(left), top_right: parse_spot(right) })
     }
     ["copy", ..] => fail BadLine { message: "expected copy X,Y X,Y" }
-    ["haze", color, percent] => :haze(parse_haze(parse_color(color), percent))
+    ["haze", color, percent] => {
+      :haze(HazeLine { color: parse_color(color), percent: parse_percent(percent) })
+    }
     ["haze", ..] => fail BadLine { message: "expected haze COLOR PERCENT" }
     ["front", kind, ..] => :foreground(parse_painted(parse_kind(kind), words[2..]))
     ["front"] | [] => fail BadLine { message: "expected a shape and its color" }
@@ -130,14 +140,9 @@ fn parse_shape(kind: ShapeKind, words: [Str]) -> Shape {
   }
 }
 
-// Returns none at 0%, which changes nothing.
-fn parse_haze(color: Color, percent: Str) -> Haze? {
-  if percent.to_int() is some(number) {
-    if number == 0 { return none }
-    if Percent.of(number) is some(valid) { return Haze(color, valid) }
-  }
-
-  fail expected("a whole number from 0 to 100", percent)
+fn parse_percent(word: Str) -> Int {
+  if word.to_int() is some(number) and 0 <= number <= 100 { return number }
+  fail expected("a whole number from 0 to 100", word)
 }
 
 fn parse_spot(word: Str) -> Spot {
