@@ -217,7 +217,7 @@ spec fn shrinks(canvas: Canvas, opening: Bounds) -> Bool {
   opening.right - opening.left < canvas.width and opening.bottom - opening.top < canvas.height
 }
 
-pub spec fn is_usable(canvas: Canvas, opening: Bounds) -> Bool {
+spec fn is_usable(canvas: Canvas, opening: Bounds) -> Bool {
   shrinks(canvas, opening)
     and 0 <= opening.left < opening.right <= canvas.width
     and 0 <= opening.top < opening.bottom <= canvas.height

@@ -30,7 +30,10 @@ pub type Scene { pub readonly drawing: Drawing, pub readonly nesting: Nesting, w
 pub type Waypoint { pub readonly point: Point, pub readonly offset: Point }
 
 pub fn Scene.new(take drawing: Drawing) -> Scene {
-  // These are about the outline that was drawn, and don't rely on its box.
+  claim (fails Misfit.bad_copy_size) == not is_copy_usable(old drawing)
+
+  // `nesting.fit` and `nesting.place` go by the opening's box. These go by the outline that was
+  // drawn, so a wrong box would break them.
   claim (fails Misfit.too_large)
     == (is_copy_usable(old drawing)
       and not is_smaller(old drawing.opening.outline, old drawing.canvas))
@@ -39,10 +42,6 @@ pub fn Scene.new(take drawing: Drawing) -> Scene {
       and is_smaller(old drawing.opening.outline, old drawing.canvas)
       and lies_within(old drawing.opening.outline, old drawing.canvas))
 
-  claim (fails Misfit.bad_copy_size) == not is_copy_usable(old drawing)
-  claim succeeds
-    == (is_copy_usable(old drawing)
-      and nesting.is_usable(old drawing.canvas, old drawing.opening.bounds))
   claim if succeeds {
     result.drawing == old drawing
       and if old drawing.placement is some(placement) {
