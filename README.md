@@ -201,7 +201,8 @@ Sizes and files:
 - Finding a point's place in the next copy, which the rules about the nearest copy take as given.
   It's tested to take a placed copy's four corners to the canvas's, and compared with painting the
   copies.
-- Copies over 95% of the size with no `copy` line, where tracing leaps over those that are clear.
+- Copies over 95% of the size with no `copy` line, which the proofs leave out. Above about 95.24%,
+  tracing leaps over those that are clear.
   It's tested to miss nothing, and to count the copies that it passes, for the haze. Its time is
   compared with that at 95%.
 - That a spiral's picture has its arms and no seam, and keeps its angles. That a zoom's picture

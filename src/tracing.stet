@@ -108,11 +108,15 @@ fn find_through_opening(scene: Scene, start: Waypoint) -> Found {
   }
 }
 
-// From a growth of 1.05 up, there are too few copies for leaping over them to be worth its cost. A
-// leap goes in a straight line, so it doesn't suit a placed copy, which may be tilted. At 99% or
+// Where each copy is at least this percentage of the next, there are too few for leaping over them
+// to be worth its cost. So tracing only leaps if a copy is over 100/105 of the size of the one
+// before, which is about 95.24%. The claims stop a little short of that, at 95%.
+const min_growth_percent_to_step = 105
+
+// A leap goes in a straight line, so it doesn't suit a placed copy, which may be tilted. At 99% or
 // less, those have few enough copies to step through.
 fn leaps(scene: Scene) -> Bool {
-  100 * scene.nesting.scale.under < 105 * scene.nesting.scale.across
+  100 * scene.nesting.scale.under < min_growth_percent_to_step * scene.nesting.scale.across
     and scene.drawing.placement is none
 }
 
@@ -142,7 +146,9 @@ fn leap(scene: Scene, offset: Point) -> F64 {
 }
 
 // The claims about deeper copies leave out the center, which is the same point in all of them, and
-// the fitted copies that shrink so little that the walk leaps.
+// fitted copies that are over 95% of the size. That's the round limit that README.md promises. It
+// isn't taken from `leaps`, so that tuning can't narrow what's proved. From 95% up to where leaps
+// begin, the walk still steps, but is only tested.
 pub spec fn is_traced_copy_by_copy(scene: Scene, start: Waypoint) -> Bool {
   start.offset != vec2(0.0, 0.0)
     and (scene.drawing.placement is not none

@@ -74,6 +74,18 @@ test "leaping over clear copies misses nothing that painting shows" (sketch: Ske
   check_against_painting(scene)
 }
 
+test "tracing steps past the claims' 95% up to 100/105, and agrees with painting on both sides" {
+  width = each(1995, 1996, 2000, 2001)
+  scene = scene_of("""
+    canvas 2100 2100 white
+    rect 0,0 900,2100 red
+    opening rect 50,60 {50 + width},2040
+    front circle 1500,700 200 blue
+    """)
+  expect leaps(scene) == (width > 2000)
+  check_against_painting(scene)
+}
+
 test "a million copies deep, a wire in the foreground is still found" {
   scene = scene_of("""
     canvas 1000000 1000000 white

@@ -1,6 +1,7 @@
 #!/bin/sh
-# Tracing leaps over clear copies when each is over 95% of the one before. That's meant to save time,
-# so this compares the processor time of the built program, $PROGRAM, on each side of that line.
+# Tracing leaps over clear copies when each is over 100/105 of the one before, or about 95.24%.
+# That's meant to save time, so this compares the processor time of the built program, $PROGRAM, on
+# each side of that line: at 95%, and at 96% and up.
 set -eu
 
 # Prints the corners of a wavy ring, given their count, its center's X and Y, and its radius.
