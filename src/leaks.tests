@@ -18,8 +18,22 @@ type Cell = (Int, Int)
 
 // A canvas that's a few square cells across and down, and where those cells land in its copy. So
 // an opening with its corners on the copy's cells has its edges exactly on the canvas's.
-data Plan { cells: (Few, Few), cell_top: (Shift, Shift), spare: Spare, shift: (u32, u32) }
+data Plan {
+  cells: (Few, Few),
+  cell_top: (Shift, Shift),  // How far across and down a cell's top edge runs in the copy.
+  spare: Spare,              // How much larger the canvas's cells are than the opening needs.
+  shift: (u32, u32),         // Chooses among the positions at which the opening fits.
+}
+
+// `side` is a cell's on the canvas, and `origin` is where the copy has its top left corner.
 data Room { cells: Cell, side: Int, cell_top: Cell, origin: Cell, opening: List<Cell> }
+
+// The stretch that an opening takes up, across or down.
+data Span { start: Int, length: Int }
+
+// This makes a canvas of up to about 400,000 units, where rounding is far coarser, and keeps shapes
+// that reach past it in range. It's prime, so that sizes aren't round numbers that divide exactly.
+const huge_factor = 997
 
 fn corners_of(from: Cell, to: Cell) -> List<Cell> { [from, (to.0, from.1), to, (from.0, to.1)] }
 
@@ -28,14 +42,28 @@ fn corners_of(from: Cell, to: Cell) -> List<Cell> { [from, (to.0, from.1), to, (
 fn Plan.each_room(self, opening: [Cell], margin: Int = 0) -> Room {
   cell_top: Cell = each(@cell_top, (@cell_top.0, 0), (0, @cell_top.1))
   unmoved = Room { cells: @cells, side: 0, cell_top, origin: (0, 0), opening }
-  xs = opening.map(cell => unmoved.in_copy(cell).0).sorted()
-  ys = opening.map(cell => unmoved.in_copy(cell).1).sorted()
-  (left, top) = (xs[0] - margin, ys[0] - margin)
-  (width, height) = (xs[xs.size - 1] + margin - left, ys[ys.size - 1] + margin - top)
-  side = max(width / @cells.0, height / @cells.1) + @spare * each(1, 997)
-  x = Int(@shift.0) % (side * @cells.0 - width + 1) - left
-  y = Int(@shift.1) % (side * @cells.1 - height + 1) - top
-  Room { ..unmoved, side, origin: (x, y) }
+  corners = opening.map(cell => unmoved.in_copy(cell))
+  across = span_around(corners.map(corner => corner.0), margin)
+  down = span_around(corners.map(corner => corner.1), margin)
+
+  // With cells any larger than this, the opening is both narrower and shorter than the canvas.
+  tight_side = max(across.length / @cells.0, down.length / @cells.1)
+  side = tight_side + @spare * each(1, huge_factor)
+  (width, height) = (side * @cells.0, side * @cells.1)
+  origin = (across.move_to_fit(width, @shift.0), down.move_to_fit(height, @shift.1))
+  Room { ..unmoved, side, origin }
+}
+
+fn span_around(positions: [Int], margin: Int) -> Span {
+  sorted = positions.sorted()
+  (start, end) = (sorted[0] - margin, sorted[sorted.size - 1] + margin)
+  Span { start, length: end - start }
+}
+
+// How far to move the span so that it lies within 0..=limit. `choice` picks one of the ways.
+fn Span.move_to_fit(self, limit: Int, choice: u32) -> Int {
+  ways = limit - @length + 1
+  Int(choice) % ways - @start
 }
 
 fn Room.in_copy(self, cell: Cell) -> Cell {

@@ -9,29 +9,30 @@ import ./shapes { Outline, Point, Spot, max_coordinate }
 
 pub type Window {
   canvas: Area,
-  shown: Area,    // The smallest box of whole units around all that the opening shows.
-  plain: Area,    // What those two share. Testing this first saves time.
-  rounding: F64,  // The furthest that rounding can move a point from one copy to the next.
+  shown: Area,         // The smallest box of whole units around all that the opening shows.
+  shown_canvas: Area,  // What those two share, where no point is moved. Most points are here.
+  rounding: F64,       // The furthest that rounding can move a point from one copy to the next.
 }
   claim every point: Point {
-    if @plain.holds(point) { @shown.holds(point) }
+    if @shown_canvas.holds(point) { @shown.holds(point) }
   }
 
-// A box that holds all its edges.
+// A box that holds all its edges, so that a point can be clamped into it. To leave out a right or
+// bottom edge, it ends at the float just before, which the whole numbers of a `Bounds` can't do.
 data Area { low: Point, high: Point }
 
 pub fn Window.new(size: Canvas, opening: Outline, copies: Nesting) -> Window {
   // A step to the next copy rounds about ten times, and magnifies what it rounds.
   rounding = 2e-15 * (F64(max_coordinate) + copies.center.length()) * copies.growth()
   traced = traced_area(opening, copies)
-  shown = area_before(
+  shown = half_open_area(
     traced.low.map(edge => (edge + rounding).floor()),
     traced.high.map(edge => (edge - rounding).ceil()),
   )
 
-  canvas = area_before(vec2(0.0, 0.0), vec2(F64(size.width), F64(size.height)))
-  plain = Area { low: shown.low.max(canvas.low), high: shown.high.min(canvas.high) }
-  Window { shown, canvas, plain, rounding }
+  canvas = half_open_area(vec2(0.0, 0.0), vec2(F64(size.width), F64(size.height)))
+  shown_canvas = Area { low: shown.low.max(canvas.low), high: shown.high.min(canvas.high) }
+  Window { shown, canvas, shown_canvas, rounding }
 }
 
 // The box around the points of the drawing that the first copy has on this outline.
@@ -57,8 +58,8 @@ fn traced_point(spot: Spot, copies: Nesting) -> Point {
   copies.center + copies.enlarge(spot.point() - copies.center)
 }
 
-// Like a rect, this stops just short of its right and bottom edges.
-fn area_before(start: Point, end: Point) -> Area {
+// Like a rect, this holds its left and top edges, and stops just short of the other two.
+fn half_open_area(start: Point, end: Point) -> Area {
   Area { low: start, high: end.map(edge => edge.nextafter(F64.min_value())) }
 }
 
@@ -72,7 +73,7 @@ pub fn Window.settle(self, point: Point) -> Point {
   // A point of the canvas that's in that box stays in place, so a gap that was drawn still shows.
   claim if @shown.holds(point) and @canvas.holds(point) { result == point }
 
-  if @plain.holds(point) { return point }
+  if @shown_canvas.holds(point) { return point }
 
   on_canvas = @canvas.nearest(point)
   has_strayed = (point - on_canvas).max_abs_component() <= @rounding
