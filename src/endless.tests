@@ -44,25 +44,33 @@ test "around the anchor, the drawing is turned by the twist and shrunk by its co
   expect spiral.color_seen(moved) == red
 }
 
-test "a walk around the center crosses the door's frame once for each arm" {
-  target = scene_of("canvas 100 100 white\ncircle 50,50 30 red\nopening circle 50,50 25")
-  arms = each(-7, -1, 0, 1, 2, 3, 12)
-  spiral = Endless(target, arms)
+// The opening has a red frame.
+const target = "canvas 100 100 white\ncircle 50,50 30 red\nopening circle 50,50 25"
+
+// How many times a walk around the center of the target's spiral enters the frame.
+fn arms_crossed(spiral: Endless) -> Int {
   is_red = List.filled_by(721, i => {
     angle = F64(i) / 720.0 * tau
     spiral.color_seen(vec2(50.0 + 33.0 * angle.cos(), 50.0 + 33.0 * angle.sin())) == red
   })
 
-  expect List.filled_by(720, i => is_red[i + 1] and not is_red[i]).count(x => x) == arms.abs()
+  List.filled_by(720, i => is_red[i + 1] and not is_red[i]).count(x => x)
+}
+
+test "a walk around the center crosses the door's frame once for each arm" {
+  arms = each(-7, -1, 0, 1, 2, 3, 12)
+  expect arms_crossed(Endless(scene_of(target), arms)) == arms.abs()
+}
+
+// Compares the colors at `gap` to each side of the point that's this far below the center.
+fn check_no_seam(spiral: Endless, down: F64, gap: F64, agree: fn(Color, Color) -> Bool) {
+  (point, side) = (spiral.scene.nesting.center + vec2(0.0, down), vec2(gap, 0.0))
+  expect agree(spiral.color_seen(point - side), spiral.color_seen(point + side))
 }
 
 test "the lobby's spiral is the same on both sides of the line where its angles start again" {
   spiral = Endless(model.lobby(), each(-3..4))
-  center = model.lobby().nesting.center
-  for down in 1..570 {
-    expect spiral.color_seen(center + vec2(-1e-7, F64(down)))
-      == spiral.color_seen(center + vec2(1e-7, F64(down)))
-  }
+  for down in 1..570 { check_no_seam(spiral, F64(down), 1e-7, (a, b) => a == b) }
 }
 
 test "the center has to be in plain view" {
@@ -173,20 +181,13 @@ fn shown_at(endless: Endless, zoom: F64, drawn: Point) -> Point {
   center + vec2(log.y.sin(), -log.y.cos()) * log.x.exp() * endless.anchor
 }
 
-// Draws a dot of radius 1 to the right of a square opening, and looks on each side of its edge.
-fn check_dot_is_sharp(left: Int, side: Int, front: Str) {
-  x = left + side + each(2, 100, 1000, 30_000, 390_000)
-  scene = scene_of("""
-    canvas 1000000 1000000 white
-    opening rect {left},{500_000 - side / 2} {left + side},{500_000 + side / 2}
-    circle {x},500000 1 red
-    {front}
-    """)
+// Looks on each side of the edge of a red dot of radius 1, in each frame of a loop.
+fn check_dot_is_sharp(scene: Scene, dot: Point) {
   endless = Endless(scene, each(0, 1, -2))
   for i in 0..12 {
     outward = vec2(F64(i).cos(), F64(i).sin())
     is_red = [0.99, 1.01].map(radius => {
-      point = shown_at(endless, F64(i) / 12.0, vec2(F64(x), 500_000.0) + outward * radius)
+      point = shown_at(endless, F64(i) / 12.0, dot + outward * radius)
       endless.color_seen(point, progress_at(i, 12)) == red
     })
 
@@ -194,14 +195,26 @@ fn check_dot_is_sharp(left: Int, side: Int, front: Str) {
   }
 }
 
+// Draws the dot at several distances to the right of a square opening.
+fn check_dot_beside_opening(left: Int, side: Int, front: Str) {
+  x = left + side + each(2, 100, 1000, 30_000, 390_000)
+  scene = scene_of("""
+    canvas 1000000 1000000 white
+    opening rect {left},{500_000 - side / 2} {left + side},{500_000 + side / 2}
+    circle {x},500000 1 red
+    {front}
+    """)
+  check_dot_is_sharp(scene, vec2(F64(x), 500_000.0))
+}
+
 test "the finest detail is true to a hundredth of a unit, whatever the opening's size and place" {
-  check_dot_is_sharp(each(1, 100, 10_000, 400_000), each(2, 20, 2000, 200_000), "")
+  check_dot_beside_opening(each(1, 100, 10_000, 400_000), each(2, 20, 2000, 200_000), "")
 }
 
 test "so it is when a front shape misses the center by two millionths" {
   side = each(2, 20, 2000, 200_000)
   near_miss = "front polygon 500000,499999 499999,1000000 0,500000 blue"
-  check_dot_is_sharp(500_000 - side / 2, side, near_miss)
+  check_dot_beside_opening(500_000 - side / 2, side, near_miss)
 }
 
 // The scene with its copy's top edge along `edge`, converging near the middle of its opening.
@@ -249,22 +262,14 @@ test "so do the study's, at each tilt" {
 
 test "at any tilt, a spiral is the same on both sides of the line where its angles start again" {
   spiral = Endless(each_tilted_study(), each(-3..=1))
-  for down in 1..300 {
-    below = spiral.scene.nesting.center + vec2(0.0, F64(down) / 10.0 + 0.013)
-    expect spiral.color_seen(below - vec2(1e-8, 0.0)) == spiral.color_seen(below + vec2(1e-8, 0.0))
+  for i in 1..300 {
+    check_no_seam(spiral, F64(i) / 10.0 + 0.013, 1e-8, (a, b) => a == b)
   }
 }
 
 test "at any tilt, a walk around the center crosses the frame once for each arm" {
-  target = scene_of("canvas 100 100 white\ncircle 50,50 30 red\nopening circle 50,50 25")
   (edge, arms) = each(((40, 30), 9), ((40, 30), -12), ((0, -50), -3), ((-50, 0), 1), ((-50, 0), -7))
-  spiral = Endless(tilted(target, edge), arms)
-  is_red = List.filled_by(721, i => {
-    angle = F64(i) / 720.0 * tau
-    spiral.color_seen(vec2(50.0 + 33.0 * angle.cos(), 50.0 + 33.0 * angle.sin())) == red
-  })
-
-  expect List.filled_by(720, i => is_red[i + 1] and not is_red[i]).count(x => x) == arms.abs()
+  expect arms_crossed(Endless(tilted(scene_of(target), edge), arms)) == arms.abs()
 }
 
 test "at any tilt, a spiral keeps its anchor, and turns a small square there by the twist" {
@@ -321,16 +326,7 @@ test "with a tilt too, the finest detail is true to a hundredth of a unit" {
     copy 500000,500000 {edge}
     circle 100000,700000 1 red
     """)
-  endless = Endless(scene, each(0, 1, -2))
-  for i in 0..12 {
-    outward = vec2(F64(i).cos(), F64(i).sin())
-    is_red = [0.99, 1.01].map(radius => {
-      point = shown_at(endless, F64(i) / 12.0, vec2(100_000.0, 700_000.0) + outward * radius)
-      endless.color_seen(point, progress_at(i, 12)) == red
-    })
-
-    expect is_red == [true, false]
-  }
+  check_dot_is_sharp(scene, vec2(100_000.0, 700_000.0))
 }
 
 fn check_against_hazy_painting(scene: Scene, arms: Arms, percent: Percent) {
@@ -386,9 +382,7 @@ test "a hazy spiral has no seam" {
   spiral = Endless(model.hazy(each_bare_room(), each(10, 100)), each(-3, 1, 2))
   down = each(-50.0, 50.0)
   for i in 0..100 {
-    along = spiral.scene.nesting.center + vec2(0.0, down * 0.95.powi(i) + 0.0013)
-    side = vec2(1e-8, 0.0)
-    expect is_near(spiral.color_seen(along - side), spiral.color_seen(along + side), 1)
+    check_no_seam(spiral, down * 0.95.powi(i) + 0.0013, 1e-8, (a, b) => is_near(a, b, 1))
   }
 }
 
