@@ -21,7 +21,7 @@ test "a spiral's frames agree with painting the copies and taking a complex powe
   check_against_painting(scene, arms, Endless(scene, arms) catch _ { return })
 }
 
-test "the lobby's spiral agrees with them too" {
+test "the lobby's frames agree with painting the copies and taking a complex power" {
   arms = each(-3..4)
   check_against_painting(model.lobby(), arms, Endless(model.lobby(), arms))
 }
@@ -138,7 +138,7 @@ test "no larger copy has anything at the place that a point is traced from" (
   check_larger_copies_are_clear(Endless(sketch.scene() else return, arms) catch _ { return })
 }
 
-test "nor does it if a front shape or the opening's edge almost touches the center" {
+test "the larger copies are clear even if an edge almost touches the center" {
   obstacle = each(
     "opening rect 300,300 600,600\nfront circle 461,450 10 red",
     "opening rect 300,300 600,600\nfront rect 0,0 900,449 red",
@@ -211,7 +211,7 @@ test "the finest detail is true to a hundredth of a unit, whatever the opening's
   check_dot_beside_opening(each(1, 100, 10_000, 400_000), each(2, 20, 2000, 200_000), "")
 }
 
-test "so it is when a front shape misses the center by two millionths" {
+test "the finest detail stays true when a front shape misses the center by two millionths" {
   side = each(2, 20, 2000, 200_000)
   near_miss = "front polygon 500000,499999 499999,1000000 0,500000 blue"
   check_dot_beside_opening(500_000 - side / 2, side, near_miss)
@@ -250,12 +250,12 @@ test "a placed copy's frames agree with painting, and its larger copies are clea
   check_larger_copies_are_clear(endless)
 }
 
-test "so do the gallery's" {
+test "the gallery's frames agree with painting the copies" {
   (gallery, arms) = (scene_of(model.gallery_text), each(-1..=2))
   check_against_painting(gallery, arms, Endless(gallery, arms))
 }
 
-test "so do the study's, at each tilt" {
+test "at each tilt, the study's frames agree with painting the copies" {
   (scene, arms) = (each_tilted_study(), each(-3..=1))
   check_against_painting(scene, arms, Endless(scene, arms))
 }
@@ -318,7 +318,7 @@ test "a spiral is refused if its arms' tilts make a full turn, unless its center
   ) fails :by_foreground
 }
 
-test "with a tilt too, the finest detail is true to a hundredth of a unit" {
+test "with a tilted copy, the finest detail is true to a hundredth of a unit" {
   edge = each("500001,500001", "498000,500700", "500000,300000", "400000,900000")
   scene = scene_of("""
     canvas 1000000 1000000 white
@@ -346,7 +346,7 @@ test "with haze, the frames agree with painting the copies and fading each by it
   check_against_hazy_painting(Sketch { ..sketch, opening }.scene() else return, arms, percent)
 }
 
-test "so they do at each tilt, and where tracing leaps" {
+test "hazy frames agree with painting and fading at each tilt, and where tracing leaps" {
   (arms, percent) = (each(-3, 0, 1), each(5, 100))
   check_against_hazy_painting(each_tilted_study(), arms, percent)
   check_against_hazy_painting(scene_of("canvas 60 40 red\nopening rect 1,1 59,39"), arms, percent)
@@ -403,7 +403,7 @@ test "the center of a hazy spiral or zoom has the haze's color" {
   expect endless.color_seen(vec2(50.0, 50.0), progress_at(each(0..=3), 3)) == model.mist
 }
 
-test "without haze, it has the color beside it, however it's rounded" (
+test "without haze, a spiral's or a zoom's center has the color beside it, however it's rounded" (
   sketch: Sketch,
   placing: Placing,
   arms: FewArms,

@@ -130,7 +130,11 @@ test "a covered canvas never shows at the edge of a copy that fills the opening"
   check_opening(scene, room.points_along(scene, canvas))
 }
 
-test "nor does it anywhere in a poster, a spiral or a zoom" (plan: Plan, size: Few, samples: Few) {
+test "a covered canvas never shows anywhere in a poster, a spiral or a zoom" (
+  plan: Plan,
+  size: Few,
+  samples: Few,
+) {
   canvas = corners_of((0, 0), plan.cells)
   scene = plan.each_room(canvas).scene(canvas, is_placed: each(true, false)) else return
 
@@ -157,7 +161,9 @@ test "an opening that crops its copy, or reaches past it, shows nothing from bey
 }
 
 // The opening is the copy, with a spike out of two opposite corners.
-test "one that reaches past its copy in places shows the canvas's color only there" (plan: Plan) {
+test "an opening that reaches past its copy in places shows the canvas's color only there" (
+  plan: Plan,
+) {
   (across, down) = (Int(plan.cells.0), Int(plan.cells.1))
   canvas = corners_of((0, 0), (across, down))
   near: List<Cell> = [(0, 0), (-2, -1), (-1, -2)]
@@ -190,7 +196,7 @@ test "a gap of one unit shows in each copy of the largest canvas, even at its ed
 }
 
 // The copy's canvas ends at 1,998.999, which is a thousandth of a unit short of the opening.
-test "so does a thin strip past a copy" {
+test "the canvas's color shows in a thin strip where the opening reaches past its copy" {
   scene = scene_of("""
     canvas 1000000 999999 white
     rect 0,0 1000000,999999 navy

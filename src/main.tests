@@ -188,7 +188,7 @@ test "a wrong option is reported ahead of another format's name" with scenarios 
   })
 }
 
-test "any other name gets a PPM" with scenarios {
+test "a name that doesn't end like another format's gets a PPM" with scenarios {
   command = each("poster room", "zoom room --frames 1")
   with_tool(() => {
     for name in ["a.ppm", "a.png.ppm", "png", "a.apng", "a.pngs", "a.png.", "a.txt"] {
@@ -405,7 +405,7 @@ test "a straight poster's file is what painting the copies gives" with scenarios
   with_tool(() => { expect drawn_porch("poster", "") == [painted] })
 }
 
-test "so is a spiral's, and each frame of a zoom" with scenarios {
+test "a spiral's file and each frame of a zoom are what painting the copies gives" with scenarios {
   scene = model.scene_of(porch)
   arms = each(0, 1, -3)
   painted = [0.0, 1.0, 2.0].map(frame => {
@@ -678,7 +678,7 @@ test "a copy's front shapes fade with it, and the drawing's don't" with scenario
   ])
 }
 
-test "a tilted copy fades too" with scenarios {
+test "a tilted copy fades into the haze" with scenarios {
   scene = """
     canvas 120 120 #7a7a7a
     rect -200,91 320,400 #6b6b6b
@@ -734,7 +734,7 @@ test "the copies that tracing leaps over count toward the haze" with scenarios {
   )
 }
 
-test "at 100, the opening is plain haze, behind the front shapes" with scenarios {
+test "a haze of 100 fills the opening, behind the front shapes" with scenarios {
   scene = """
     canvas 80 80 #2e2e2e
     rect 0,0 33,33 #4c4c4c
@@ -858,7 +858,7 @@ test "there's no line along the opening's edge" with scenarios {
   check_plain("{wall}\nopening rect 40,150 1090,620", "poster", 16, 9)
 }
 
-test "nor is there if the copy fills the opening upside down" with scenarios {
+test "there's no line along the edge of an opening that its copy fills upside down" with scenarios {
   wall = "canvas 120 120 #2e2e2e\nrect 0,0 120,120 #4c4c4c"
   check_plain("{wall}\nopening rect 35,35 95,95\ncopy 95,95 35,95", "poster --samples 1", 12, 12)
 }

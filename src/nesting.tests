@@ -107,7 +107,7 @@ test "a placed copy's corners are traced to the canvas's, unstretched and unmirr
   check_corners(Canvas { width: 1_000_000, height: 700_000 }, placement) catch :bad_copy_size {}
 }
 
-test "so they are for the largest and the smallest copies, from the furthest corners" {
+test "the largest and smallest copies' corners are traced to the canvas's, from furthest away" {
   (x, y) = (each(-1, 1), each(-1, 1))
   (across, down) =
     each((990_000, 0), (989_999, 1), (0, 990_000), (700_000, 700_000), (1, 0), (1, 1))
@@ -132,7 +132,7 @@ test "tilts that add up to just a full turn count as one, with their signs" {
 }
 
 // Continued fractions, worked to 70 digits, give these as the nearest misses that a scene can hold.
-test "so do tilts that pass it by a trillionth of a radian, but not those that fall as short" {
+test "tilts make a full turn if they pass it by a trillionth of a radian, but not if as short" {
   sign = each(1, -1)
   expect not makes_full_turn(740_557, 84_971 * sign, 55 * sign)
   expect not makes_full_turn(905_935, 133_326 * sign, 43 * sign)

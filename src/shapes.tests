@@ -66,7 +66,7 @@ test "polygons that meet along any part of a line leave no gap and don't overlap
   }
 }
 
-test "nor do the largest, whose sides are rounded the most" {
+test "the largest polygons, whose sides are rounded the most, meet with no gap or overlap" {
   start = (-999_999, -777_777)
   end = (999_999, 777_777)
   split = each(-110_001, 12_345, 100_003)
@@ -124,7 +124,9 @@ test "a triangle holds the points that are on the same side of all its sides" (
   check_triangle(corners)
 }
 
-test "so does a steep, thin one" { check_triangle([(0, 0), (1, 1), (0, -6)]) }
+test "a steep, thin triangle holds the points that are on the same side of all its sides" {
+  check_triangle([(0, 0), (1, 1), (0, -6)])
+}
 
 test "a star that's drawn in one stroke has a hole in its middle" {
   star = polygon_of([(0, -10), (6, 8), (-10, -3), (10, -3), (-6, 8)]) else panic("it has an area")
@@ -161,7 +163,7 @@ test "a polygon holds the points that it goes around an odd number of times" (
   check_even_odd(corners)
 }
 
-test "so does one that coils around its middle three times" {
+test "a polygon that coils around its middle three times is filled by the even-odd rule" {
   outer: List<(Small, Small)> = [(-6, -6), (6, -6), (6, 6), (-6, 6)]
   middle: List<(Small, Small)> = [(-4, -4), (4, -4), (4, 4), (-4, 4)]
   inner: List<(Small, Small)> = [(-2, -2), (2, -2), (2, 2), (-2, 2)]

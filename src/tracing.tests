@@ -56,7 +56,7 @@ test "tracing agrees with painting the copies one over another" (sketch: Sketch)
   check_against_painting(sketch.scene() else return)
 }
 
-test "so it does however the copy is placed, and wherever the copies converge" (
+test "tracing agrees with painting however the copy is placed, and wherever the copies converge" (
   sketch: Sketch,
   placing: Placing,
 ) {
@@ -137,7 +137,7 @@ test "haze fades each copy as a whole, and moves nothing" (sketch: Sketch, perce
   check_against_hazy_painting(sketch.scene() else return, percent)
 }
 
-test "so it does where tracing leaps, and where the copy is placed" (
+test "haze only fades each copy where tracing leaps, and where the copy is placed" (
   sketch: Sketch,
   placing: Placing,
 ) {
@@ -147,7 +147,7 @@ test "so it does where tracing leaps, and where the copy is placed" (
   check_against_hazy_painting(model.placed(scene, placing, 0.2) else return, 30)
 }
 
-test "so it does in the lobby and the gallery" {
+test "haze only fades each copy of the lobby and the gallery" {
   check_against_hazy_painting(
     scene_of(each(model.lobby_text, model.gallery_text)),
     each(1, 25, 100),
