@@ -97,11 +97,34 @@ test "a missing file or a wrong command line exits with 2" with scenarios {
   })
 }
 
-// Spells a saved picture with a letter for each pixel, after checking its header.
-fn letters(name: Str, width: Int, height: Int) -> Text {
-  file = read_file_bytes(name) else panic("it was saved")
-  pixels = file.strip_prefix("P6\n{width} {height}\n255\n") else panic("it has that size")
-  pixels.chunks(3 * width).map(row => row.chunks(3).map(rgb => letter(rgb)).join("")).join("\n")
+data Image { width: Int, pixels: List<u8> }
+
+// Runs the command on the scene, and returns each image that it saves, after checking its header.
+fn draw(scene: Str, command: Str, width: Int, height: Int) -> List<Image> {
+  var file = List<u8>()
+  with_tool(() => {
+    write_file("scene", scene)
+    expect run_command("{command} scene -o out") == CommandResult {}
+    file = read_file_bytes("out") else panic("it was saved")
+  })
+
+  header = "P6\n{width} {height}\n255\n"
+  file.chunks(header.size + 3 * width * height).map(image => {
+    pixels = image.strip_prefix(header) else panic("it has that size")
+    Image { width, pixels }
+  })
+}
+
+// Spells the images, one below another, with a letter for each pixel.
+fn letters(images: [Image]) -> Text {
+  var rows = List<Text>()
+  for image in images {
+    for row in image.pixels.chunks(3 * image.width) {
+      rows.push(row.chunks(3).map(rgb => letter(rgb)).join(""))
+    }
+  }
+
+  rows.join("\n")
 }
 
 fn letter(rgb: [u8]) -> Text {
@@ -114,23 +137,20 @@ fn letter(rgb: [u8]) -> Text {
 }
 
 test "a poster has the scene in its own opening, behind the post" with scenarios {
-  with_tool(() => {
-    expect run_command("poster room -o out --size 16 --samples 1") == CommandResult {}
-    expect letters("out", 16, 12) == """
-      RRRRRRRR..B.....
-      RRRRRRRR..B.....
-      RRRRRRRR..B.....
-      RRRRRRRR..B.....
-      RRRRRRRR.BB.....
-      RRRRRRRR.BB.....
-      ....RRRRBBB.....
-      .......RBBB.....
-      ........BBB.....
-      .........BB.....
-      ..........B.....
-      ..........B.....
-      """
-  })
+  expect letters(draw(room, "poster --size 16 --samples 1", 16, 12)) == """
+    RRRRRRRR..B.....
+    RRRRRRRR..B.....
+    RRRRRRRR..B.....
+    RRRRRRRR..B.....
+    RRRRRRRR.BB.....
+    RRRRRRRR.BB.....
+    ....RRRRBBB.....
+    .......RBBB.....
+    ........BBB.....
+    .........BB.....
+    ..........B.....
+    ..........B.....
+    """
 }
 
 test "a refused run leaves the old picture, and the scene is never overwritten" with scenarios {
@@ -193,7 +213,8 @@ test "a name that doesn't end like another format's gets a PPM" with scenarios {
   with_tool(() => {
     for name in ["a.ppm", "a.png.ppm", "png", "a.apng", "a.pngs", "a.png.", "a.txt"] {
       expect run_command("{command} -o {name} --size 4") == CommandResult {}
-      expect images(name, 4, 3).size == 1
+      pixels = read_file_bytes(name)?.strip_prefix("P6\n4 3\n255\n")
+      expect pixels?.size == 3 * 4 * 3
     }
   })
 }
@@ -214,14 +235,10 @@ test "whatever fails, the picture is the old one or the new one" with scenarios 
 }
 
 test "each whole number of arms gives its own poster, and no other number is taken" with scenarios {
+  posters =
+    [-2, -1, 0, 1, 2].map(arms => letters(draw(room, "poster --size 40 --arms {arms}", 40, 30)))
+  expect Set.of(posters).size == 5
   with_tool(() => {
-    var posters = Set<Text>()
-    for arms in -2..=2 {
-      expect run_command("poster room -o out --size 40 --arms {arms}") == CommandResult {}
-      posters.add(letters("out", 40, 30))
-    }
-
-    expect posters.size == 5
     expect run_command("poster room -o out --arms 1.5").exit_code == 2
   })
 }
@@ -239,25 +256,25 @@ test "a scene whose center is hidden only makes a straight poster" with scenario
   })
 }
 
-fn drawn(arguments: Str) -> List<u8> {
-  expect run_command("{arguments} -o out --size 24") == CommandResult {}
-  read_file_bytes("out") else panic("it was saved")
-}
+test "a zoom's frames all differ, and its loop closes, whether it's upright, tilted or hazy"
+    with scenarios {
+  (scene, height) = each(
+    (room, 18),
+    (tilted_porthole, 24),
+    ("{tilted_porthole}\nhaze gold 25", 24),
+    ("{tilted_porthole}\nhaze gold 100", 24),
+  )
 
-test "a zoom's frames all differ, and the one after the last is the first" with scenarios {
-  command = "zoom room --frames 5 --arms {each(0, 1, -2)}"
-  with_tool(() => {
-    frames = [0, 1, 2, 3, 4].map(frame => drawn("{command} --only {frame}"))
-    expect Set.of(frames).size == 5
-    expect drawn(command) == frames.flat_map(frame => frame)
-    expect drawn("{command} --only 5") == frames[0]
-  })
+  command = "zoom --size 24 --frames 5 --arms {each(0, 1, -2, 12)}"
+  frames = [0, 1, 2, 3, 4].flat_map(frame => draw(scene, "{command} --only {frame}", 24, height))
+  expect frames.size == 5 and Set.of(frames).size == 5
+  expect draw(scene, command, 24, height) == frames
+  expect draw(scene, "{command} --only 5", 24, height) == [frames[0]]
 }
 
 test "a spiral's zoom starts from its poster" with scenarios {
-  with_tool(() => {
-    expect drawn("zoom room --arms 2 --only 0") == drawn("poster room --arms 2")
-  })
+  expect draw(room, "zoom --arms 2 --only 0 --size 24", 24, 18)
+    == draw(room, "poster --arms 2 --size 24", 24, 18)
 }
 
 test "a zoom needs a frame, and has none beyond the one that closes its loop" with scenarios {
@@ -289,8 +306,7 @@ fn copies_outward(path: [u8]) -> F64 {
 }
 
 // The letters on a clockwise walk around the middle of a picture that's 100 pixels square.
-fn clockwise_walk(name: Str) -> List<u8> {
-  picture = letters(name, 100, 100)
+fn clockwise_walk(picture: Str) -> List<u8> {
   rows = picture.lines()
   List.filled_by(361, degrees => {
     angle = F64(degrees % 360) / 360.0 * tau
@@ -302,41 +318,26 @@ fn clockwise_walk(name: Str) -> List<u8> {
 
 // An arm that winds inward clockwise passes inside someone who walks clockwise around a circle.
 test "a spiral has the arms that were asked for, winding as measure says" with scenarios {
-  command = each("poster target", "zoom target --frames 3 --only 1")
+  command = each("poster", "zoom --frames 3 --only 1")
   arms = each(-7, -1, 1, 2)
+  picture = letters(draw(target, "{command} --size 100 --samples 1 --arms {arms}", 100, 100))
+  crossed = copies_outward(clockwise_walk(picture))
+  expect crossed == F64(arms)
+
+  direction = if crossed > 0.0 { "clockwise" } else { "counterclockwise" }
   with_tool(() => {
     write_file("target", target)
-    expect run_command("{command} -o out --size 100 --samples 1 --arms {arms}") == CommandResult {}
-    crossed = copies_outward(clockwise_walk("out"))
-    expect crossed == F64(arms)
-
-    direction = if crossed > 0.0 { "clockwise" } else { "counterclockwise" }
     expect run_command("measure target --arms {arms}").stdout.ends_with("inward {direction}.\n")
-  })
-}
-
-// The pixels of each image in a saved file, after checking their headers.
-fn images(name: Str, width: Int, height: Int) -> List<List<u8>> {
-  header = "P6\n{width} {height}\n255\n"
-  file = read_file_bytes(name) else panic("it was saved")
-  file.chunks(header.size + 3 * width * height).map(image => {
-    copy image.strip_prefix(header) else panic("it has that size")
   })
 }
 
 // As the view moves in, the picture spreads outward, so each pixel shows what was further in.
 test "a zoom's loop moves one copy into the opening, at every pixel" with scenarios {
-  arms = each(0, 1, -2)
-  with_tool(() => {
-    write_file("target", target)
-    expect run_command("zoom target -o out --size 10 --samples 1 --frames 8 --arms {arms}")
-      == CommandResult {}
-    frames = images("out", 10, 10)
-    for pixel in 0..100 {
-      path = frames.map(frame => letter(frame[3 * pixel..3 * pixel + 3])).join("")
-      expect copies_outward(path + path[..1]) == -1.0
-    }
-  })
+  frames = draw(target, "zoom --size 10 --samples 1 --frames 8 --arms {each(0, 1, -2)}", 10, 10)
+  for pixel in 0..100 {
+    path = frames.map(frame => letter(frame.pixels[3 * pixel..3 * pixel + 3])).join("")
+    expect copies_outward(path + path[..1]) == -1.0
+  }
 }
 
 // The grays that some white samples and some black ones can add up to, darkest first.
@@ -347,25 +348,21 @@ fn possible_grays(count: Int) -> List<Int> {
 }
 
 test "N by N samples give a black and white scene just that many steps of gray" with scenarios {
-  command = each("poster ring", "poster ring --arms 1", "zoom ring --only 5")
+  ring = "canvas 100 100 white\ncircle 47,52 41 black\nopening circle 50,50 25"
+  command = each("poster", "poster --arms 1", "zoom --only 5")
   (option, count) = each(("--samples 1", 1), ("--samples 2", 4), ("--samples 4", 16), ("", 9))
-  with_tool(() => {
-    write_file("ring", "canvas 100 100 white\ncircle 47,52 41 black\nopening circle 50,50 25")
-    expect run_command("{command} -o out --size 32 {option}") == CommandResult {}
-    grays = Set.of(images("out", 32, 32)[0].map(value => Int(value)))
-    expect grays.keys().sorted() == possible_grays(count)
-  })
+  images = draw(ring, "{command} --size 32 {option}", 32, 32)
+  grays = Set.of(images[0].pixels.map(value => Int(value)))
+  expect grays.keys().sorted() == possible_grays(count)
 }
 
 test "a poster is 1,600 pixels long, and a zoom is 48 straight frames of 640" with scenarios {
-  with_tool(() => {
-    write_file("strip", "canvas 6400 4 white\nopening rect 1600,1 4800,3")
-    expect run_command("poster strip -o out --samples 1") == CommandResult {}
-    expect images("out", 1600, 1).size == 1
-    expect run_command("zoom strip -o out --samples 1 --only 0") == CommandResult {}
-    expect images("out", 640, 1).size == 1
-    expect drawn("zoom room --samples 1") == drawn("zoom room --samples 1 --frames 48 --arms 0")
-  })
+  strip = "canvas 6400 4 white\nopening rect 1600,1 4800,3"
+  expect draw(strip, "poster --samples 1", 1600, 1).size == 1
+  expect draw(strip, "zoom --samples 1 --only 0", 640, 1).size == 1
+
+  command = "zoom --size 24 --samples 1"
+  expect draw(room, command, 24, 18) == draw(room, "{command} --frames 48 --arms 0", 24, 18)
 }
 
 // No two sides of this are alike, and both front shapes reach over the opening.
@@ -380,59 +377,53 @@ const porch = """
   """
 
 // The porch at 20 by 15 pixels, each with the color of its middle.
-fn porch_pixels(color_at: fn(Point) -> Color?) -> List<u8> {
-  var bytes = List<u8>()
+fn porch_image(color_at: fn(Point) -> Color?) -> Image {
+  var pixels = List<u8>()
   for y in 0..15 {
     for x in 0..20 {
       middle = vec2((F64(x) + 0.5) * 97.0 / 20.0, (F64(y) + 0.5) * 71.0 / 15.0)
       color = color_at(middle) else panic("enough copies were painted")
-      bytes.extend([color.red(), color.green(), color.blue()])
+      pixels.extend([color.red(), color.green(), color.blue()])
     }
   }
 
-  bytes
-}
-
-fn drawn_porch(command: Str, options: Str) -> List<List<u8>> {
-  write_file("porch", porch)
-  expect run_command("{command} porch -o out --size 20 --samples 1 {options}") == CommandResult {}
-  images("out", 20, 15)
+  Image { width: 20, pixels }
 }
 
 test "a straight poster's file is what painting the copies gives" with scenarios {
   scene = model.scene_of(porch)
-  painted = porch_pixels(point => model.paint(scene, point, 0, model.copies_to_paint(scene)))
-  with_tool(() => { expect drawn_porch("poster", "") == [painted] })
+  painted = porch_image(point => model.paint(scene, point, 0, model.copies_to_paint(scene)))
+  expect draw(porch, "poster --size 20 --samples 1", 20, 15) == [painted]
 }
 
 test "a spiral's file and each frame of a zoom are what painting the copies gives" with scenarios {
   scene = model.scene_of(porch)
   arms = each(0, 1, -3)
   painted = [0.0, 1.0, 2.0].map(frame => {
-    porch_pixels(point => model.paint_frame(scene, arms, frame / 3.0, point))
+    porch_image(point => model.paint_frame(scene, arms, frame / 3.0, point))
   })
 
-  with_tool(() => {
-    expect drawn_porch("zoom", "--arms {arms} --frames 3") == painted
-    if arms != 0 {
-      expect drawn_porch("poster", "--arms {arms}") == [painted[0]]
-    }
-  })
+  options = "--size 20 --samples 1 --arms {arms}"
+  expect draw(porch, "zoom --frames 3 {options}", 20, 15) == painted
+  if arms != 0 {
+    expect draw(porch, "poster {options}", 20, 15) == [painted[0]]
+  }
 }
 
-// Checks a gray picture, in which each level is written as its ASCII character.
-fn check_grays(scene: Str, command: Str, rows: Str) {
-  check_levels(scene, command, rows.lines()
-    .map(row => { row.chars.map(level => "{level}".repeat(3)).join("") }))
-}
+// Checks that the command prints just these images of the scene. Each level is spelled as its ASCII
+// character, so #2e2e2e is "..." in color, and "." in gray.
+fn check_printed(scene: Str, command: Str, images: [Text], in_color: Bool = false) {
+  var expected = ""
+  for image in images {
+    rows = image.lines()
+    repeats = if in_color { 1 } else { 3 }
+    expected.add("P6\n{rows[0].size * repeats / 3} {rows.size}\n255\n")
+    for level in rows.join("").chars { expected.add("{level}".repeat(repeats)) }
+  }
 
-// The same in color, with three characters to a pixel.
-fn check_levels(scene: Str, command: Str, rows: [Text]) {
-  width = rows[0].size / 3
   with_tool(() => {
-    write_file("placed", scene)
-    expect run_command("{command} placed -o - --size {width} --samples 1")
-      == CommandResult { stdout: "P6\n{width} {rows.size}\n255\n{rows.join("")}" }
+    write_file("scene", scene)
+    expect run_command("{command} scene -o -") == CommandResult { stdout: expected }
   })
 }
 
@@ -446,24 +437,21 @@ test "a floor that's drawn past the canvas runs on to the doorstep" with scenari
     copy 31,42 90,42
     front rect 72,101 101,163 #464646
     """
-  check_grays(
-    scene,
-    "poster",
+  picture = """
+    LLL.........
+    LLL.........
+    LLLUUUUUU...
+    ............
+    ...LL.......
+    ...LLUUU....
+    ............
+    .....L......
+    .....=F=....
+    ======FF====
+    =======FFF==
+    =======FFF==
     """
-      LLL.........
-      LLL.........
-      LLLUUUUUU...
-      ............
-      ...LL.......
-      ...LLUUU....
-      ............
-      .....L......
-      .....=F=....
-      ======FF====
-      =======FFF==
-      =======FFF==
-      """,
-  )
+  check_printed(scene, "poster --size 12 --samples 1", [picture])
 }
 
 const tilted_porthole = """
@@ -477,53 +465,39 @@ const tilted_porthole = """
   """
 
 test "a tilted copy makes a spiral" with scenarios {
-  check_grays(
-    tilted_porthole,
-    "poster --arms 2",
+  picture = """
+    LLLL......OO
+    LLLL........
+    LLLLLL..OOFF
+    ....LL..OOOF
+    ......L.OOOF
+    ......LOFFFF
+    ....==FFFFFF
+    ==..===FFFFF
+    .=======....
+    .=========..
+    .===========
+    ..==========
     """
-      LLLL......OO
-      LLLL........
-      LLLLLL..OOFF
-      ....LL..OOOF
-      ......L.OOOF
-      ......LOFFFF
-      ....==FFFFFF
-      ==..===FFFFF
-      .=======....
-      .=========..
-      .===========
-      ..==========
-      """,
-  )
+  check_printed(tilted_porthole, "poster --arms 2 --size 12 --samples 1", [picture])
 }
 
 test "a zoom turns as it enters a tilted copy" with scenarios {
-  check_grays(
-    tilted_porthole,
-    "zoom --frames 3 --only 1",
+  picture = """
+    LLL.....OOOO
+    LLL..L..OOOO
+    LLLLLL...OOF
+    L...LL...OFF
+    ......L.OOFF
+    .........OFF
+    .=..==.OFFFF
+    ..====FFFFFF
+    ..=====.....
+    ...=========
+    ...=========
+    ============
     """
-      LLL.....OOOO
-      LLL..L..OOOO
-      LLLLLL...OOF
-      L...LL...OFF
-      ......L.OOFF
-      .........OFF
-      .=..==.OFFFF
-      ..====FFFFFF
-      ..=====.....
-      ...=========
-      ...=========
-      ============
-      """,
-  )
-}
-
-test "a tilted zoom's frame after the last is its first" with scenarios {
-  command = "zoom tilted --frames 5 --arms {each(0, 1, -2, 12)}"
-  with_tool(() => {
-    write_file("tilted", tilted_porthole)
-    expect drawn("{command} --only 5") == drawn("{command} --only 0")
-  })
+  check_printed(tilted_porthole, "zoom --frames 3 --only 1 --size 12 --samples 1", [picture])
 }
 
 const porthole = "canvas 100 100 white\nopening circle 50,50 30\n"
@@ -565,8 +539,8 @@ test "copies that converge off the canvas only make a straight poster" with scen
 
 fn check_measured(scene: Str, options: Str, lines: [Str]) {
   with_tool(() => {
-    write_file("placed", scene)
-    expect run_command("measure placed {options}")
+    write_file("scene", scene)
+    expect run_command("measure scene {options}")
       == CommandResult { stdout: lines.join("\n") + "\n" }
   })
 }
@@ -635,23 +609,20 @@ test "each copy is nearer to the haze's color, and the center has it" with scena
     opening rect 19,19 91,91
     haze #7a7a7a 30
     """
-  check_grays(
-    scene,
-    "poster",
+  picture = """
+    ...........
+    ...........
+    ..EEEEEEE..
+    ..EUUUUUE..
+    ..EUhhhUE..
+    ..EUhzhUE..
+    ..EUhhhUE..
+    ..EUUUUUE..
+    ..EEEEEEE..
+    ...........
+    ...........
     """
-      ...........
-      ...........
-      ..EEEEEEE..
-      ..EUUUUUE..
-      ..EUhhhUE..
-      ..EUhzhUE..
-      ..EUhhhUE..
-      ..EUUUUUE..
-      ..EEEEEEE..
-      ...........
-      ...........
-      """,
-  )
+  check_printed(scene, "poster --size 11 --samples 1", [picture])
 }
 
 test "a copy's front shapes fade with it, and the drawing's don't" with scenarios {
@@ -662,20 +633,21 @@ test "a copy's front shapes fade with it, and the drawing's don't" with scenario
     opening rect 22,22 98,98
     front rect 72,52 113,73 #46786e
     """
-  check_levels(scene, "poster", [
-    "....................................",
-    "....................................",
-    "......L6/L6/L6/L6/L6/L6/L6/L6/......",
-    "......L6/L6/L6/L6/L6/L6/L6/L6/......",
-    "......L6/L6/j=0j=0j=0j=0L6/L6/......",
-    "......L6/L6/j=0t@0t@0FxnFxnFxnFxn...",
-    "......L6/L6/j=0uC5gUFFxnFxnFxnFxn...",
-    "......L6/L6/mF=mF=mF=mF=L6/L6/......",
-    "......UPSUPSUPSUPSUPSUPSUPSUPS......",
-    "=Zk=ZkUPSUPSUPSUPSUPSUPSUPSUPS=Zk=Zk",
-    "=Zk=Zk=Zk=Zk=Zk=Zk=Zk=Zk=Zk=Zk=Zk=Zk",
-    "=Zk=Zk=Zk=Zk=Zk=Zk=Zk=Zk=Zk=Zk=Zk=Zk",
-  ])
+  picture = """
+    ....................................
+    ....................................
+    ......L6/L6/L6/L6/L6/L6/L6/L6/......
+    ......L6/L6/L6/L6/L6/L6/L6/L6/......
+    ......L6/L6/j=0j=0j=0j=0L6/L6/......
+    ......L6/L6/j=0t@0t@0FxnFxnFxnFxn...
+    ......L6/L6/j=0uC5gUFFxnFxnFxnFxn...
+    ......L6/L6/mF=mF=mF=mF=L6/L6/......
+    ......UPSUPSUPSUPSUPSUPSUPSUPS......
+    =Zk=ZkUPSUPSUPSUPSUPSUPSUPSUPS=Zk=Zk
+    =Zk=Zk=Zk=Zk=Zk=Zk=Zk=Zk=Zk=Zk=Zk=Zk
+    =Zk=Zk=Zk=Zk=Zk=Zk=Zk=Zk=Zk=Zk=Zk=Zk
+    """
+  check_printed(scene, "poster --size 12 --samples 1", [picture], in_color: true)
 }
 
 test "a tilted copy fades into the haze" with scenarios {
@@ -688,24 +660,21 @@ test "a tilted copy fades into the haze" with scenarios {
     copy 42,2 114,44
     front rect 77,62 113,83 #646464
     """
-  check_grays(
-    scene,
-    "poster",
+  picture = """
+    zzzzzzzzzOOz
+    zzzzz\\\\zOOOO
+    zzz\\\\\\\\\\\\OOO
+    zz\\HH;HH\\\\Oz
+    zz\\H0+3HH@zz
+    z\\A7-%-;H@@z
+    zRA73(3;dddz
+    zzRA;>MMdddz
+    zzRRAHHM\\\\zz
+    kkkRRRRR\\kkk
+    kkkkkRRkkkkk
+    kkkkkkkkkkkk
     """
-      zzzzzzzzzOOz
-      zzzzz\\\\zOOOO
-      zzz\\\\\\\\\\\\OOO
-      zz\\HH;HH\\\\Oz
-      zz\\H0+3HH@zz
-      z\\A7-%-;H@@z
-      zRA73(3;dddz
-      zzRA;>MMdddz
-      zzRRAHHM\\\\zz
-      kkkRRRRR\\kkk
-      kkkkkRRkkkkk
-      kkkkkkkkkkkk
-      """,
-  )
+  check_printed(scene, "poster --size 12 --samples 1", [picture])
 }
 
 test "the copies that tracing leaps over count toward the haze" with scenarios {
@@ -714,24 +683,21 @@ test "the copies that tracing leaps over count toward the haze" with scenarios {
     opening rect 10,10 990,990
     haze #7a7a7a 1
     """
-  check_grays(
-    scene,
-    "poster",
+  picture = """
+    &&&&&&&&&&&&
+    &..........&
+    &.77777777.&
+    &.7BBBBBB7.&
+    &.7BNNNNB7.&
+    &.7BN``NB7.&
+    &.7BN``NB7.&
+    &.7BNNNNB7.&
+    &.7BBBBBB7.&
+    &.77777777.&
+    &..........&
+    &&&&&&&&&&&&
     """
-      &&&&&&&&&&&&
-      &..........&
-      &.77777777.&
-      &.7BBBBBB7.&
-      &.7BNNNNB7.&
-      &.7BN``NB7.&
-      &.7BN``NB7.&
-      &.7BNNNNB7.&
-      &.7BBBBBB7.&
-      &.77777777.&
-      &..........&
-      &&&&&&&&&&&&
-      """,
-  )
+  check_printed(scene, "poster --size 12 --samples 1", [picture])
 }
 
 test "a haze of 100 fills the opening, behind the front shapes" with scenarios {
@@ -742,20 +708,17 @@ test "a haze of 100 fills the opening, behind the front shapes" with scenarios {
     front rect 52,32 80,48 #464646
     haze #484848 100
     """
-  check_grays(
-    scene,
-    "poster",
+  picture = """
+    LLL.....
+    LHHHHHH.
+    LHHHHHH.
+    .HHHHFFF
+    .HHHHFFF
+    .HHHHHH.
+    .HHHHHH.
+    ........
     """
-      LLL.....
-      LHHHHHH.
-      LHHHHHH.
-      .HHHHFFF
-      .HHHHFFF
-      .HHHHHH.
-      .HHHHHH.
-      ........
-      """,
-  )
+  check_printed(scene, "poster --size 8 --samples 1", [picture])
 }
 
 test "measure takes no notice of haze" with scenarios {
@@ -785,56 +748,32 @@ test "a malformed or second haze line is refused, with its line" with scenarios 
 
 // The middle of this picture is the point where the copies converge.
 test "a haze of 0 changes nothing, and one of 1 does" with scenarios {
-  command = each("poster scene", "poster scene --arms 2", "zoom scene --frames 3")
-  with_tool(() => {
-    pictures = ["", "haze gold 0", "haze gold 1"].map(line => {
-      write_file("scene", "{target}\n{line}")
-      expect run_command("{command} -o out --size 25") == CommandResult {}
-      images("out", 25, 25)
-    })
-
-    expect pictures[0] == pictures[1] and pictures[0] != pictures[2]
+  command = each("poster", "poster --arms 2", "zoom --frames 3")
+  pictures = ["", "haze gold 0", "haze gold 1"].map(line => {
+    draw("{target}\n{line}", "{command} --size 25", 25, 25)
   })
-}
 
-test "a hazy zoom's frame after the last is its first" with scenarios {
-  command = "zoom hazy --frames 5 --arms {each(0, 1, -2)}"
-  percent = each(25, 100)
-  with_tool(() => {
-    write_file("hazy", "{tilted_porthole}\nhaze gold {percent}")
-    expect drawn("{command} --only 5") == drawn("{command} --only 0")
-  })
+  expect pictures[0] == pictures[1] and pictures[0] != pictures[2]
 }
 
 // No sample is exactly on the edge of a copy, where a zoom may round to either side.
 test "with no larger copy in view, a hazy zoom starts from the straight poster" with scenarios {
-  with_tool(() => {
-    write_file("hazy", "canvas 100 100 red\nopening rect 26,26 74,74\nhaze navy 30")
-    expect drawn("zoom hazy --only 0 --samples 2") == drawn("poster hazy --samples 2")
-  })
+  scene = "canvas 100 100 red\nopening rect 26,26 74,74\nhaze navy 30"
+  options = "--size 24 --samples 2"
+  expect draw(scene, "zoom --only 0 {options}", 24, 24) == draw(scene, "poster {options}", 24, 24)
 }
 
 // At each of these sizes but the first, the middle sample is rounded a little off the center.
 test "the middle pixel has the haze's color, however its position is rounded" with scenarios {
-  command = each("poster hazy", "poster hazy --arms 1", "zoom hazy --only 7")
+  scene = "{porthole}haze blue 1"
+  command = each("poster", "poster --arms 1", "zoom --only 7")
   size = each(9, 11, 39)
-  with_tool(() => {
-    write_file("hazy", "{porthole}haze blue 1")
-    expect run_command("{command} -o out --size {size} --samples 1") == CommandResult {}
-    picture = letters("out", size, size)
-    expect picture.lines()[size / 2][size / 2] == 'B' and picture.count("B") == 1
-  })
+  picture = letters(draw(scene, "{command} --size {size} --samples 1", size, size))
+  expect picture.lines()[size / 2][size / 2] == 'B' and picture.count("B") == 1
 }
 
-// Checks that a scene whose shapes are all #4c4c4c gives this many images of just that color.
-fn check_plain(scene: Str, command: Str, width: Int, height: Int, count: Int = 1) {
-  image = "P6\n{width} {height}\n255\n" + "L".repeat(3 * width * height)
-  with_tool(() => {
-    write_file("plain", scene)
-    expect run_command("{command} plain -o - --size {width}")
-      == CommandResult { stdout: image.repeat(count) }
-  })
-}
+// An image that's all #4c4c4c, like the shapes that cover these scenes.
+fn all_wall(width: Int, height: Int) -> Text { ("L".repeat(width) + "\n").repeat(height) }
 
 test "a zoom has no specks where two triangles meet one side of a third" with scenarios {
   scene = """
@@ -844,23 +783,29 @@ test "a zoom has no specks where two triangles meet one side of a third" with sc
     polygon 800,800 1000,1000 0,1000 #4c4c4c
     opening circle 500,500 80
     """
-  check_plain(scene, "zoom --frames 4", 14, 14, count: 4)
+  check_printed(scene, "zoom --frames 4 --size 14", List.filled(4, all_wall(14, 14)))
 }
 
 test "there's no speck where the copies converge" with scenarios {
   scene = "canvas 100 100 #2e2e2e\nrect 0,0 100,100 #4c4c4c\nopening circle 50,50 30"
   size = each(9, 101)
-  check_plain(scene, each("poster", "poster --arms 1", "zoom --only 7"), size, size)
+  command = each("poster", "poster --arms 1", "zoom --only 7")
+  check_printed(scene, "{command} --size {size}", [all_wall(size, size)])
 }
 
 test "there's no line along the opening's edge" with scenarios {
-  wall = "canvas 1280 720 #2e2e2e\nrect 0,0 1280,720 #4c4c4c"
-  check_plain("{wall}\nopening rect 40,150 1090,620", "poster", 16, 9)
+  scene = "canvas 1280 720 #2e2e2e\nrect 0,0 1280,720 #4c4c4c\nopening rect 40,150 1090,620"
+  check_printed(scene, "poster --size 16", [all_wall(16, 9)])
 }
 
 test "there's no line along the edge of an opening that its copy fills upside down" with scenarios {
-  wall = "canvas 120 120 #2e2e2e\nrect 0,0 120,120 #4c4c4c"
-  check_plain("{wall}\nopening rect 35,35 95,95\ncopy 95,95 35,95", "poster --samples 1", 12, 12)
+  scene = """
+    canvas 120 120 #2e2e2e
+    rect 0,0 120,120 #4c4c4c
+    opening rect 35,35 95,95
+    copy 95,95 35,95
+    """
+  check_printed(scene, "poster --size 12 --samples 1", [all_wall(12, 12)])
 }
 
 test "a gap of one unit still shows on the largest canvas" with scenarios {
@@ -870,7 +815,7 @@ test "a gap of one unit still shows on the largest canvas" with scenarios {
     rect 55556,0 999999,999999 #4c4c4c
     opening rect 400000,400000 450000,450000
     """
-  check_grays(scene, "poster", ".LLLLLLLL\n".repeat(9))
+  check_printed(scene, "poster --size 9 --samples 1", [".LLLLLLLL\n".repeat(9)])
 }
 
 test "without haze, the middle pixel has the color that's just to its right" with scenarios {
@@ -880,21 +825,18 @@ test "without haze, the middle pixel has the color that's just to its right" wit
     polygon 0,0 41,0 41,90 0,90 #4c4c4c
     opening circle 45,45 27
     """
-  check_grays(
-    scene,
-    "poster",
+  picture = """
+    LLLL.....
+    LLLL.....
+    LLLL.....
+    LLLL.....
+    LLLLRRRRR
+    LLLL.....
+    LLLL.....
+    LLLL.....
+    LLLL.....
     """
-      LLLL.....
-      LLLL.....
-      LLLL.....
-      LLLL.....
-      LLLLRRRRR
-      LLLL.....
-      LLLL.....
-      LLLL.....
-      LLLL.....
-      """,
-  )
+  check_printed(scene, "poster --size 9 --samples 1", [picture])
 }
 
 test "a star has a hole, and a door that's off to one side crops its copy" with scenarios {
@@ -905,23 +847,20 @@ test "a star has a hole, and a door that's off to one side crops its copy" with 
     opening polygon 83,26 124,26 124,78 83,78
     front circle 118,72 13 #464646
     """
-  check_grays(
-    scene,
-    "poster",
+  picture = """
+    ...........=====
+    ....S......=====
+    ....S...........
+    ....SS......===.
+    .SS...SSS...===.
+    ..S...S...SS.==.
+    ......S.......=.
+    ..SS.SS.......F.
+    ..SS..S......FFF
+    ..S..........FFF
+    ..............F.
     """
-      ...........=====
-      ....S......=====
-      ....S...........
-      ....SS......===.
-      .SS...SSS...===.
-      ..S...S...SS.==.
-      ......S.......=.
-      ..SS.SS.......F.
-      ..SS..S......FFF
-      ..S..........FFF
-      ..............F.
-      """,
-  )
+  check_printed(scene, "poster --size 16 --samples 1", [picture])
 }
 
 test "a spiral's haze thickens along its arms" with scenarios {
@@ -932,24 +871,21 @@ test "a spiral's haze thickens along its arms" with scenarios {
     haze #7a7a7a 30
     front polygon 77,62 113,62 113,83 77,83 #303030
     """
-  check_grays(
-    scene,
-    "poster --arms -2",
+  picture = """
+    ####%$######
+    ###'&$######
+    ##*(?><:8###
+    #,+B@PNL75##
+    #--CS][KI33#
+    #//E`ljWG11#
+    #11GWmc90000
+    #33SUac60000
+    ##CEVWYL0000
+    ##5FGIJL9000
+    #55555678550
+    555555675550
     """
-      ####%$######
-      ###'&$######
-      ##*(?><:8###
-      #,+B@PNL75##
-      #--CS][KI33#
-      #//E`ljWG11#
-      #11GWmc90000
-      #33SUac60000
-      ##CEVWYL0000
-      ##5FGIJL9000
-      #55555678550
-      555555675550
-      """,
-  )
+  check_printed(scene, "poster --arms -2 --size 12 --samples 1", [picture])
 }
 
 test "a tilted spiral's zoom clears as it nears, and comes back to its first frame" with scenarios {
@@ -971,17 +907,10 @@ test "a tilted spiral's zoom clears as it nears, and comes back to its first fra
     #21?>=<+ ;::98765 5557DC55
     555/.=55 #)(98766 55555555
     """
-  frames = [0, 1, 2].map(frame => {
-    grays = side_by_side.lines().map(row => row[9 * frame..9 * frame + 8]).join("")
-    "P6\n8 8\n255\n" + grays.chars.map(level => "{level}".repeat(3)).join("")
-  })
-
-  command = "zoom hazy --arms 1 --frames 3 -o - --size 8 --samples 1"
-  with_tool(() => {
-    write_file("hazy", scene)
-    expect run_command(command) == CommandResult { stdout: frames.join("") }
-    expect run_command("{command} --only 3") == CommandResult { stdout: frames[0] }
-  })
+  frames = [0, 9, 18].map(left => side_by_side.lines().map(row => row[left..left + 8]).join("\n"))
+  command = "zoom --arms 1 --frames 3 --size 8 --samples 1"
+  check_printed(scene, command, frames)
+  check_printed(scene, "{command} --only 3", frames[..1])
 }
 
 const hidden_center = "canvas 200 100 white\nopening rect 20,30 80,70\nfront circle 30,50 5 red\n"
