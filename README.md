@@ -1,54 +1,53 @@
 # The Endless Hotel Picture
 
-`hotel` makes a scene contain itself forever, either straight or twisted into a seamless spiral.
-You draw the scene with polygons and circles, and mark its opening and what stands in front of it.
-It traces each pixel back through the copies, and writes a poster or a looping zoom as PPM.
+`hotel` is a command for poster designers. It makes a scene contain itself forever, like a hotel
+lobby whose doorway holds the same lobby. You describe the scene in a text file, with polygons and
+circles, and mark its opening and what stands in front of it. `hotel` then draws a poster or a
+looping zoom, either straight or twisted into a seamless spiral.
 
-    stet build -o tmp/hotel
-    tmp/hotel poster scenes/lobby.scene -o tmp/straight.ppm
-    tmp/hotel poster scenes/lobby.scene -o tmp/spiral.ppm --arms 1
-    tmp/hotel zoom scenes/lobby.scene -o tmp/loop.ppm --arms -2 --frames 24
-    tmp/hotel measure scenes/lobby.scene
+## Your first poster
+
+Run these commands in the project's folder. They build the program, write a short scene, and draw it.
+
+```sh
+stet build -o tmp/hotel
+
+cat > tmp/porthole.scene <<'END'
+// A porthole, with a balloon in front of it.
+canvas 400 400 midnightblue
+rect 0,340 400,400 teal
+circle 200,200 140 gold
+opening circle 200,200 120
+front polygon 299,160 301,160 312,400 310,400 white
+front circle 300,140 24 #d92f35
+END
+
+tmp/hotel poster tmp/porthole.scene -o tmp/poster.ppm
+```
+
+In tmp/poster.ppm, the porthole holds a smaller copy of the whole scene, whose porthole holds the
+next. These commands make a spiral of the same scene, make a zoom, and measure it:
+
+```sh
+tmp/hotel poster tmp/porthole.scene -o tmp/spiral.ppm --arms 1
+tmp/hotel zoom tmp/porthole.scene -o tmp/loop.ppm --frames 24
+tmp/hotel measure tmp/porthole.scene
+```
 
 The last of those prints:
 
-    The copies converge at 450,624.2879.
-    Each is 44.4444% of the size of the one before.
-    A spiral of 1 arm joins up with a twist of 7.3541 degrees, and winds inward clockwise.
+    The copies converge at 200,200.
+    Each is 60% of the size of the one before.
+    A spiral of 1 arm joins up with a twist of 4.6479 degrees, and winds inward clockwise.
 
-| Option | Meaning | Default |
-|-|-|-|
-| `-o FILE` | The file to write, or `-` for standard output | |
-| `--arms N` | The spiral's arms, up to 1,000. 0 is straight, and below 0 winds the other way | 0, or 1 for `measure` |
-| `--size N` | Pixels along the longer side, up to 100,000 | 1600, or 640 for `zoom` |
-| `--samples N` | Smooths each pixel with N by N samples, up to 16 | 3 |
-| `--frames N` | The frames in a zoom's loop, which goes one copy deep, up to a million | 48 |
-| `--only N` | Draws just that frame, from 0 up to the one after the last | |
-
-Pictures are only written as PPM. So it's a wrong command line if the file's name ends in `.svg`,
-`.png`, `.jpg`, `.jpeg`, `.gif`, `.webp`, `.tif`, `.tiff`, `.bmp`, `.pdf` or `.mp4`, in any letter
-case.
-
-A zoom is one file with a PPM image for each frame, one after another, as Netpbm's format allows.
-The exit code is 1 if the scene is refused or would be overwritten, 2 for a wrong command line or a
-file that can't be read, and 3 if the picture can't be written.
-
-The time grows with the pixels, the samples and the shapes. On four cores, the lobby takes about a
-second as a poster, 13 seconds as a zoom, and 50 seconds as a spiral 9,000 pixels tall. An
-opening that's nearly as large as the canvas has many more copies. With thousands of corners in it
-or in front of it, a poster can take minutes. So can a spiral or a zoom of a copy that's placed at
-nearly 99%, if an edge all but touches the point where the copies converge. An opening within a few
-units of the largest canvas's width can take minutes too.
+Pictures are written as PPM, which is a plain, uncompressed format. A zoom is one file with a PPM
+image for each frame, one after another. You'll need another tool, such as ImageMagick, to convert a
+poster to PNG or PDF, and one such as FFmpeg to play a zoom or make a video of it.
 
 ## Writing a scene
 
-    // A porthole, with a balloon in front of it.
-    canvas 400 400 midnightblue
-    rect 0,340 400,400 teal
-    circle 200,200 140 gold
-    opening circle 200,200 120
-    front polygon 299,160 301,160 312,400 310,400 white
-    front circle 300,140 24 #d92f35
+Each line of a scene gives one thing, and `//` begins a comment. For larger examples, see
+scenes/lobby.scene and scenes/gallery.scene.
 
 - `canvas WIDTH HEIGHT COLOR` comes once. 0,0 is its top left corner.
 - A shape is `circle X,Y RADIUS`, `rect X,Y X,Y` by opposite corners, or `polygon X,Y X,Y X,Y …`.
@@ -128,109 +127,105 @@ so its haze thickens gradually as an arm winds inward, and tints part of your ow
 zoom, each copy clears gradually as it nears, so the loop still closes. Copies larger than your
 drawing have its exact colors. Haze grows faint in a tilted spiral with nearly the most arms allowed.
 
-## What's proved
+## Options and exit codes
 
-The proofs start from a scene that has been read, and stop at the color of each point, before points
-are smoothed into pixels. They don't show that a run finishes. "The center" is the point where the
-copies converge.
+| Option | Meaning | Default |
+|-|-|-|
+| `-o FILE` | The file to write, or `-` for standard output | |
+| `--arms N` | The spiral's arms, up to 1,000. 0 is straight, and below 0 winds the other way | 0, or 1 for `measure` |
+| `--size N` | Pixels along the longer side, up to 100,000 | 1600, or 640 for `zoom` |
+| `--samples N` | Smooths each pixel with N by N samples, up to 16 | 3 |
+| `--frames N` | The frames in a zoom's loop, which goes one copy deep, up to a million | 48 |
+| `--only N` | Draws just that frame, from 0 up to the one after the last | |
 
-The opening and the copy:
+The shorter side is in proportion to the canvas, to the nearest pixel, and is at least one pixel.
 
-- An opening that isn't both narrower and shorter than the canvas is refused. So is a `copy` line
-  whose points are the same, or over 99% of the width apart. Any other scene whose opening lies
-  within the canvas is accepted.
-- Without a `copy` line, the copy is upright, and just large enough to cover the smallest box around
-  the opening. The center is in that box or on its edge.
-- With one, the copy's top corners land on its two points. The copy is smaller than the scene, and
-  is never stretched or mirrored.
-- Those two rules are proved in exact arithmetic. A straight poster is drawn with a rounded center,
-  size and tilt, which are right to 14 digits.
+The exit code is 1 if the scene is refused or would be overwritten, 2 for a wrong command line or a
+file that can't be read, and 3 if the picture can't be written.
 
-A straight poster:
+## Limits
 
-- Your front shapes cover everything behind them. Outside the opening, your drawing is unchanged.
-  With haze too, it keeps its exact colors.
-- Each point shows the nearest copy that has something there, so a copy's front shapes cover all the
-  deeper copies. Haze only fades that color, by that copy's depth. This rule leaves out the center,
-  and a copy that's over 95% of the size with no `copy` line.
+Pictures are only written as PPM. So it's a wrong command line if the file's name ends in `.svg`,
+`.png`, `.jpg`, `.jpeg`, `.gif`, `.webp`, `.tif`, `.tiff`, `.bmp`, `.pdf` or `.mp4`, in any letter
+case.
 
-Haze:
+The time grows with the pixels, the samples and the shapes. On four cores, the lobby takes about a
+second as a poster, 13 seconds as a zoom, and 50 seconds as a spiral 9,000 pixels tall. A picture can
+take minutes in these cases:
 
-- Copy k of a straight poster has the formula's color, to within a half and a billionth.
-- Going deeper never takes a color further from the haze's, in red, green or blue.
-- In any picture with haze, the center has the haze's color, unless something is drawn over it. No
-  point counts as the center if it's over a billionth of a unit from it, across or down.
+- The opening is nearly as large as the canvas, and has thousands of corners in it or in front of it.
+- The opening is within a few units of the largest canvas's width.
+- A spiral or a zoom has its copy placed at nearly 99%, and an edge all but touches the point where
+  the copies converge.
 
-Spirals and zooms:
+## What's proved, and what's only tested
 
-- One is only made if the center is in the opening, with no front shape over it.
-- The frame after a loop's last has the same color as the first at every point, at any tilt, and
-  with or without haze.
+A proof covers every input, and a test only those that it tries. `stet prove` checks the proofs, and
+`stet test --scripts` runs the tests. Below, "the center" is the point where the copies converge.
 
-These three rules are proved only in part. The step that joins each of them to the picture is only
-tested, with or without a tilt.
+The proofs about pictures start from a scene that has been read, and stop at the color of each
+point. They don't show that a run finishes. Reading the scene, passing the options on, deciding
+which points a shape holds, smoothing points into pixels and writing the frames are only tested. So
+are the messages, and what `measure` prints. Many tests compare a picture with a slow model that
+paints the copies one over another.
 
-- A spiral has its arms and no seam. What's proved is the counting: one turn crosses as many copies
-  as there are arms, and comes back to the same place, at the same depth in the haze.
-- A zoom never jumps. What's proved is the counting: a loop goes one copy deep, and each frame goes
-  an equal share of the way, to within 2^-32 of a copy.
-- Front shapes cover the deeper copies. Each point is moved to a place in the drawing. What's proved
-  is that from that place inward, the nearest copy shows, with the same limits as in a straight
-  poster.
+**An opening that doesn't shrink the scene is refused.** It's proved that an opening is refused
+unless it's both narrower and shorter than the canvas, and a `copy` line if its points are the same
+or over 99% of the width apart. Any other scene whose opening lies within the canvas is proved to be
+accepted.
 
-The center:
+**The copy is where it should be.** It's proved that a placed copy's top corners land on your two
+points, and that it's smaller than the scene, and never stretched or mirrored. Without a `copy` line,
+the copy is proved to be upright, and just large enough to cover the smallest box around the opening,
+with the center in that box or on its edge. Those proofs are in exact arithmetic. A straight poster
+is drawn with a rounded center, size and tilt, which are proved right to 14 digits.
 
-- Without haze, and with nothing drawn over it, it's traced from a millionth of a unit to its right.
-  No point that's over a billionth of a unit from it, across or down, is treated that way.
+**Front shapes cover the deeper copies.** In a straight poster, it's proved that your front shapes
+cover everything behind them, and that your drawing keeps its exact colors outside the opening, even
+with haze. It's also proved that each point shows the nearest copy that has something there. That
+proof has three limits, and what they leave out is only tested:
 
-Sizes and files:
+- It leaves out the center, and a copy that's over 95% of the size with no `copy` line. A little
+  further up, from about 95.24%, the program saves time by skipping over copies that show nothing.
+- It takes as given the arithmetic that finds a point in the next copy.
+- In a spiral or a zoom, each point is first moved to a point of the drawing. The proof runs from
+  there inward. It doesn't cover that move, or show that the larger copies have nothing there.
 
-- The size that's chosen for a picture has the longer side that you asked for. Its other side is in
-  proportion, to the nearest pixel, and is at least one.
-- If the scene is refused or can't be read, no file is written.
-- A picture is only saved under a name that the system has said isn't the scene's file. That can't
-  protect a scene that you pipe in, or one that a shell's `>` empties before `hotel` starts.
+**A spiral has its arms, and no seam.** Only the counting is proved: one turn crosses as many copies
+as there are arms, and comes back to the same point, at the same depth in the haze. That the picture
+has those arms and no seam, and keeps its angles and fine detail, is only tested. It's proved that a
+spiral or a zoom is made only if the center is in the opening, with no front shape over it. Which
+spirals a tilt forbids, and that the others are accepted, is only tested.
 
-## What's only tested
+**A zoom loops, and never jumps.** It's proved that the frame after a loop's last has the same color
+as the first at every point, at any tilt, and with or without haze. Of the motion, only the counting
+is proved: a loop goes one copy deep, and each frame goes an equal share of the way, to within 2^-32
+of a copy. That the picture moves and turns steadily is only tested.
 
-- Reading a scene, and deciding which points a shape holds, including the even-odd rule.
-- That the canvas's color never shows if your shapes cover the canvas and the copy covers the
-  opening. It's tested along the joins between shapes, along the edges of fitted, placed and tilted
-  copies, and at the center. So is that a real gap still shows, and what's past a copy's canvas.
-- That tracing ends, so that the opening is filled.
-- Finding a point's place in the next copy, which the rules about the nearest copy take as given.
-  It's tested to take a placed copy's four corners to the canvas's, and compared with painting the
-  copies.
-- Copies over 95% of the size with no `copy` line, which the proofs leave out. Above about 95.24%,
-  tracing leaps over those that are clear.
-  It's tested to miss nothing, and to count the copies that it passes, for the haze. Its time is
-  compared with that at 95%.
-- That a spiral's picture has its arms and no seam, and keeps its angles. That a zoom's picture
-  moves steadily inward, and undoes an equal share of the tilt in each frame.
-- Moving a point of a spiral or a zoom to its place in the drawing, and that the larger copies have
-  nothing at that place. It's compared with painting the copies one over another and taking a
-  complex power, and the twist with that of Escher's *Print Gallery*.
-- Which depth each point of a spiral or a zoom has, and so that each copy is one step hazier than the
-  last, and clears with no jump. It's compared with painting the copies and fading each.
-- That every faded color is exactly the nearest, at every percentage and whole depth. That a sample
-  which is rounded off the center still gets the haze's color, or without haze, the color beside it.
-- That rounding doesn't show. On the largest canvas, a dot in a spiral or a zoom is in its place to
-  a hundredth of a unit.
-- Which spirals a tilt forbids. That's decided in whole numbers, and tested on exact ties and on the
-  nearest misses that a scene can hold.
-- That any other scene whose center is in plain view is accepted for a spiral or a zoom.
-- That the commands pass their options on, and what `measure` prints. The tests read the files that
-  are written. They count a spiral's arms and their direction, follow a zoom inward, count the
-  shades that the samples give, and compare every pixel with painting the copies.
-- Making pixels from points, which frames are written, and that the looped frame's bytes are equal.
-- That a link to the scene is recognized as the scene, and that nothing is printed into the scene's
-  file, as with `>>`.
-- Which output names are refused, and which word a mistake in a scene is blamed on.
-- That a wrong command line leaves the old picture, and that a run that's killed or can't finish
-  writing leaves the old one or the whole new one.
+**Haze fades each copy by its share.** It's proved that copy k of a straight poster has the formula's
+color, to within a half and a billionth, and that going deeper never takes a color further from the
+haze's. Within the three limits above, it's proved that haze only fades the nearest copy's color.
+That each color is exactly the nearest is only tested, and so is the depth that each point of a
+spiral or a zoom has.
 
-## What's checked as it runs
+**There are no stray lines or specks.** If nothing is drawn over the center, it's proved to have the
+haze's color, or without haze, to be traced from a millionth of a unit to its right. For a spiral or
+a zoom without haze, the three limits above apply. It's proved that no point counts as the center if
+it's over a billionth of a unit from it, across or down. That a sample which is rounded off the
+center still counts is only tested. It's also only tested that the canvas's color never shows if
+your shapes cover the canvas and the copy covers the opening, and that a real gap still shows.
 
-- The options and the scene's numbers are checked against their ranges as they're read.
-- The spiral's floats are checked as they become whole numbers. One that was out of range would stop
-  the program. The largest and smallest openings and placed copies are tested not to.
+**A picture has the size that you asked for.** The choice of its width and height is proved to be as
+described under the options.
+
+**Your files are safe.** It's proved that no file is written if the scene is refused or can't be
+read, and that a picture is only saved under a name that the system has said isn't the scene's file.
+That can't protect a scene that you pipe in, or one that a shell's `>` empties before `hotel` starts.
+Recognizing a link to the scene, or output that `>>` sends into it, is only tested, as is refusing
+another format's name. It's also only tested that a wrong command line leaves the old picture, and
+that a run that's killed or can't finish writing leaves the old one or the whole new one.
+
+Two things are checked on every run. The options and the scene's numbers are checked against their
+ranges as they're read. A spiral's fractions are checked as they become whole numbers, and one that
+was out of range would stop the program. The largest and smallest openings and placed copies are
+tested not to stop it.
