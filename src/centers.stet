@@ -36,12 +36,14 @@ pub inline fn sight_at(scene: Scene, point: Point) -> Sight {
 
   claim if result is :haze(color) { scene.drawing.haze?.color == color }
 
-  if not is_bare_center(scene, point) { return :traced(point) }
+  if not is_center(scene, point) or is_drawn_over(scene, point) { return :traced(point) }
   if scene.drawing.haze is some(haze) { return :haze(haze.color) }
   :traced(scene.nesting.center + vec2(distance_beside, 0.0))
 }
 
-fn is_bare_center(scene: Scene, point: Point) -> Bool {
+fn is_center(scene: Scene, point: Point) -> Bool {
   offset = point - scene.nesting.center
-  offset.x.abs() < rounding and offset.y.abs() < rounding and scene.drawing.color_at(point) is none
+  offset.x.abs() < rounding and offset.y.abs() < rounding
 }
+
+fn is_drawn_over(scene: Scene, point: Point) -> Bool { scene.drawing.color_at(point) is not none }
