@@ -164,10 +164,10 @@ A proof covers every input, and a test only those that it tries. `stet prove` ch
 `stet test --scripts` runs the tests. Below, "the center" is the point where the copies converge.
 
 The proofs about pictures start from a scene that has been read, and stop at the color of each
-point. They don't show that a run finishes. Reading the scene, passing the options on, deciding
-which points a shape holds, smoothing points into pixels and writing the frames are only tested. So
-are the messages, and what `measure` prints. Many tests compare a picture with a slow model that
-paints the copies one over another.
+point. That a run finishes, with its opening filled, is only tested. So are reading the scene,
+passing the options on, deciding which points a shape holds, smoothing points into pixels, writing
+the frames, the messages, and what `measure` prints. Many tests compare a picture with a slow model
+that paints the copies one over another.
 
 **An opening that doesn't shrink the scene is refused.** It's proved that an opening is refused
 unless it's both narrower and shorter than the canvas, and a `copy` line if its points are the same
